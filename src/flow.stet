@@ -1,0 +1,73 @@
+// The ways through one procedure for the reader of one variant.
+import ./manual { Entry, Variant }
+
+// Entries keep their indexes, and one that the variant leaves out is simply never led to.
+// `start` is none if the variant leaves out every entry.
+pub type Flow { pub readonly start: Size?, pub readonly next: List<List<Size>> }
+  claim if @start is some(first) { first < @next.size }
+  claim every targets in @next {
+    every target in targets { target < @next.size }
+  }
+
+// A reader who is sent to `target` skips what their variant leaves out, and so arrives at `at`.
+pub spec fn lands(entries: [Entry], variant: Variant, target: Int, at: Int) -> Bool {
+  0 <= target <= at < entries.size
+    and entries[at].scope.includes(variant)
+    and every skipped in target..at { not entries[skipped].scope.includes(variant) }
+}
+
+pub spec fn leads(entries: [Entry], variant: Variant, from: Int, to: Int) -> Bool {
+  0 <= from < entries.size and any exit in entries[from].exits {
+    exit.scope.includes(variant) and lands(entries, variant, exit.target, to)
+  }
+}
+
+// A reader of the variant can do these entries in this order, from the procedure's beginning.
+pub spec fn is_path(entries: [Entry], variant: Variant, path: [Size]) -> Bool {
+  path.size > 0
+    and lands(entries, variant, 0, path[0])
+    and every i in 1..path.size { leads(entries, variant, path[i - 1], path[i]) }
+}
+
+pub spec fn Flow.describes(self, entries: [Entry], variant: Variant) -> Bool {
+  @next.size == entries.size
+    and (every at in 0..entries.size { (@start == at) == lands(entries, variant, 0, at) })
+    and every from in 0..entries.size {
+      every to in 0..entries.size { @next[from].has(to) == leads(entries, variant, from, to) }
+    }
+}
+
+pub fn Flow.of(entries: [Entry], variant: Variant) -> Flow {
+  claim result.describes(entries, variant)
+
+  Flow {
+    start: landing(entries, variant, 0),
+    next: List.filled_by(entries.size, from => successors(entries, variant, from)),
+  }
+}
+
+fn successors(entries: [Entry], variant: Variant, from: Size) -> List<Size> {
+  require from < entries.size
+  claim every to in result { to < entries.size }
+  claim every to in 0..entries.size { result.has(to) == leads(entries, variant, from, to) }
+
+  var targets = List<Size>()
+  for exit in entries[from].exits {
+    if not exit.scope.includes(variant) { continue }
+    if landing(entries, variant, exit.target) is some(to) { targets.push(to) }
+  }
+
+  targets
+}
+
+// Returns none if the procedure ends first.
+fn landing(entries: [Entry], variant: Variant, target: Size) -> Size? {
+  claim if result is some(at) { at < entries.size }
+  claim every at in 0..entries.size { (result == at) == lands(entries, variant, target, at) }
+
+  for at in target..entries.size {
+    if entries[at].scope.includes(variant) { return at }
+  }
+
+  none
+}

@@ -1,0 +1,57 @@
+// A manual as the checker sees it, with every reference between its parts resolved.
+
+// The signal words of a warning, from the weakest to the strongest.
+pub table Level | strength: Int {
+  notice        | 0
+  caution       | 1
+  warning       | 2
+  danger        | 3
+}
+
+pub data Manual {
+  languages: List<Text>,
+  variants: List<Variant>,
+  rules: List<Rule> = [],
+  procedures: List<Procedure>,
+}
+
+pub data Variant { id: Text, features: List<Text> = [] }
+
+// The variants that a part of the manual is for. `only` lists ids of variants, and features.
+pub type Scope = everywhere | only(List<Text>)
+
+// A house rule: what has to come before a step that exposes the hazard.
+pub data Rule {
+  hazard: Text,
+  level: Level,
+  precautions: List<Text> = [],
+  scope: Scope = :everywhere,
+}
+
+// `text` is keyed by language.
+pub data Warning { id: Text, hazard: Text, level: Level, text: Map<Text, Text> }
+
+// A reusable step. Its warnings are printed above its instruction.
+pub data Step {
+  id: Text,
+  warnings: List<Frozen<Warning>> = [],
+  exposes: List<Text> = [],  // hazards
+  removes: List<Text> = [],  // hazards
+  takes: List<Text> = [],    // precautions
+  undoes: List<Text> = [],   // precautions
+}
+
+pub data Procedure { id: Text, entries: List<Entry>, scope: Scope = :everywhere }
+
+// One use of a step in a procedure. `exits` has every way on, including that to the next entry.
+pub data Entry { step: Frozen<Step>, exits: List<Exit>, scope: Scope = :everywhere }
+
+// `target` is the index of an entry. One past the last entry ends the procedure.
+pub data Exit { target: Size, scope: Scope = :everywhere }
+
+pub fn Scope.includes(self, variant: Variant) -> Bool {
+  match self {
+    :everywhere => true
+    :only(names) => names.any(name => name == variant.id or variant.features.has(name))
+  }
+}
