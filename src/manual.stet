@@ -55,3 +55,12 @@ pub fn Scope.includes(self, variant: Variant) -> Bool {
     :only(names) => names.any(name => name == variant.id or variant.features.has(name))
   }
 }
+
+// A blank text is only a placeholder for a translation.
+pub fn Warning.is_written_in(self, language: Str) -> Bool {
+  @text.get(language) is some(text) and not text.is_blank()
+}
+
+pub fn Rule.applies(self, variant: Variant, hazard: Str) -> Bool {
+  @hazard == hazard and @scope.includes(variant)
+}

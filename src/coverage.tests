@@ -1,0 +1,105 @@
+import ./duty { Need }
+import ./manual { Exit, Step, Warning }
+
+const basic = Variant { id: "basic" }
+const heavy = Variant { id: "heavy", features: ["high-voltage"] }
+const open = Step { id: "open", exposes: ["shock"] }
+const plain = Step { id: "plain" }
+
+fn sign(level: Level, english: Str = "Shock!", hazard: Str = "shock") -> Frozen<Warning> {
+  text = Map<Text, Text>.of_pairs([("de", "Stromschlag!"), ("en", english)])
+  Frozen.of(Warning { id: level.name, hazard, level, text })
+}
+
+fn warn(take warning: Frozen<Warning>) -> Step { Step { id: "warn", warnings: [warning] } }
+
+// Each entry leads to the next one, and a jump adds a branch.
+fn entries_of(steps: [Step], jumps: [(Size, Size)] = []) -> List<Entry> {
+  var entries = List<Entry>()
+  for at, step in steps {
+    entries.push(Entry { step: Frozen.of(step), exits: [Exit { target: at + 1 }] })
+  }
+
+  for (from, target) in jumps { entries[from].exits.push(Exit { target }) }
+  entries
+}
+
+fn house() -> Manual {
+  Manual {
+    languages: ["de", "en"],
+    variants: [basic, heavy],
+    rules: [
+      Rule { hazard: "shock", level: :danger, scope: :only(["high-voltage"]) },
+      Rule { hazard: "shock", level: :warning },
+    ],
+    procedures: [],
+  }
+}
+
+fn findings_of(steps: [Step], jumps: [(Size, Size)] = []) -> List<Finding> {
+  check_entries(house(), entries_of(steps, jumps), basic)
+}
+
+fn shock(take need: Need, take path: List<Size>, take fault: Fault) -> Finding {
+  Finding { duty: Duty { hazard: "shock", need }, path, fault }
+}
+
+test "a warning of the required level or above passes" {
+  expect findings_of([warn(sign(each(Level.warning, Level.danger))), open]).is_empty()
+}
+
+test "a missing warning is reported once, and not for each language" {
+  expect findings_of([plain, open]) == [shock(:warning, [0, 1], :missing)]
+}
+
+test "a warning of another hazard doesn't count" {
+  expect findings_of([warn(sign(:danger, hazard: "heat")), open])
+    == [shock(:warning, [0, 1], :missing)]
+}
+
+test "a warning on just one branch doesn't count" {
+  expect findings_of([plain, warn(sign(:danger)), open], [(0, 2)])
+    == [shock(:warning, [0, 2], :missing)]
+}
+
+test "each branch may have its own warning" {
+  var entries = entries_of([plain, warn(sign(:danger)), warn(sign(:warning)), open], [(0, 2)])
+  entries[1].exits = [Exit { target: 3 }]
+  expect check_entries(house(), entries, basic).is_empty()
+}
+
+test "weaker warnings don't add up to a stronger one" {
+  weak = sign(each(Level.notice, Level.caution))
+  expect findings_of([warn(weak), warn(weak), open])
+    == [shock(:strength(:warning), [0, 1, 2], :understated(weak))]
+}
+
+test "a weak warning doesn't cancel a strong one" {
+  expect findings_of([warn(sign(:danger)), warn(sign(:notice)), open]).is_empty()
+}
+
+test "a blank translation doesn't count, and a weaker warning can't stand in for it" {
+  strong = sign(:danger, english: each("", " \n", "\u{a0}"))
+  expect findings_of([warn(strong), warn(sign(:caution)), open])
+    == [shock(:translation(:warning, "en"), [0, 1, 2], :untranslated(strong))]
+}
+
+test "a hazard with no rule still needs a warning, of any level" {
+  touch = Step { id: "touch", exposes: ["heat"] }
+  expect findings_of([touch]).size == 1
+  expect findings_of([warn(sign(:notice, hazard: "heat")), touch]).is_empty()
+}
+
+test "each variant that has a procedure is judged by its own rules" {
+  entries = entries_of([warn(sign(:warning)), open])
+  manual = Manual {
+    ..house(),
+    procedures: [
+      Procedure { id: "all", entries },
+      Procedure { id: "small", entries, scope: :only(["basic"]) },
+    ],
+  }
+
+  expect check(manual).map(it => "{it.procedure.id} {it.variant.id} {it.findings.size}")
+    == ["all basic 0", "all heavy 1", "small basic 0"]
+}

@@ -1,0 +1,30 @@
+// What a manual owes a reader before they meet a hazard, and what each step does toward that.
+import ./manual { Level, Step, Warning }
+import ./search { Effect }
+
+pub data Duty { hazard: Text, need: Need }
+
+pub type Need =
+  | warning                   // any warning of the hazard
+  | strength(Level)           // one of at least this level
+  | translation(Level, Text)  // one of at least this level, that's written in this language
+
+pub fn Duty.is_met_by(self, warning: Warning) -> Bool {
+  warning.hazard == @hazard and match @need {
+    :warning => true
+    :strength(level) => warning.level.strength >= level.strength
+    :translation(level, language) => {
+      warning.level.strength >= level.strength and warning.is_written_in(language)
+    }
+  }
+}
+
+pub fn Duty.effect_of(self, step: Step) -> Effect {
+  removes = step.removes.has(@hazard)
+  Effect {
+    exposes: step.exposes.has(@hazard),
+    removes,
+    covers_before: step.warnings.any(warning => @is_met_by(warning.value)),
+    expires: removes,
+  }
+}
