@@ -36,7 +36,7 @@ pub fn check_entries(manual: Manual, entries: [Entry], variant: Variant) -> List
     effects = entries.map(entry => duty.effect_of(entry.step.value))
     for path in search.find_breaches(flow, effects) {
       place = (duty.hazard, path[path.size - 1])
-      if unwarned.has(place) { continue }
+      if duty.need is not :precaution(_) and unwarned.has(place) { continue }
       if duty.need is :warning | :strength(_) { unwarned.add(place) }
       findings.push(Finding { duty, path, fault: fault.explain(entries, duty, path) })
     }
@@ -54,6 +54,10 @@ fn duties(manual: Manual, entries: [Entry], variant: Variant) -> List<Duty> {
     all.push(Duty { hazard, need: :strength(level) })
     for language in manual.languages {
       all.push(Duty { hazard, need: :translation(level, language) })
+    }
+
+    for name in required_precautions(manual.rules, variant, hazard) {
+      all.push(Duty { hazard, need: :precaution(name) })
     }
   }
 
@@ -77,4 +81,14 @@ fn required_level(rules: [Rule], variant: Variant, hazard: Str) -> Level {
   }
 
   level
+}
+
+fn required_precautions(rules: [Rule], variant: Variant, hazard: Str) -> List<Text> {
+  var names = List<Text>()
+  for rule in rules {
+    if not rule.applies(variant, hazard) { continue }
+    for name in rule.precautions { names.push_unique(name) }
+  }
+
+  names
 }

@@ -103,3 +103,33 @@ test "each variant that has a procedure is judged by its own rules" {
   expect check(manual).map(it => "{it.procedure.id} {it.variant.id} {it.findings.size}")
     == ["all basic 0", "all heavy 1", "small basic 0"]
 }
+
+const lock = Step { id: "lock", takes: ["lockout"] }
+const unlock = Step { id: "unlock", undoes: ["lockout"] }
+const close = Step { id: "close", removes: ["shock"] }
+
+// The same house, where the heavy variant also has to be locked out.
+fn heavy_findings_of(steps: [Step], jumps: [(Size, Size)] = []) -> List<Finding> {
+  var manual = house()
+  manual.rules[0].precautions = ["lockout"]
+  check_entries(manual, entries_of(steps, jumps), heavy)
+}
+
+test "a precaution that lasts as long as the hazard passes" {
+  expect heavy_findings_of([warn(sign(:danger)), lock, open, close, unlock]).is_empty()
+}
+
+test "a precaution outlasts the hazard's removal" {
+  danger = warn(sign(:danger))
+  expect heavy_findings_of([lock, danger, open, close, danger, open]).is_empty()
+}
+
+test "a precaution on just one branch doesn't count" {
+  expect heavy_findings_of([warn(sign(:danger)), lock, open], [(0, 2)])
+    == [shock(:precaution("lockout"), [0, 2], :missing)]
+}
+
+test "a missing warning doesn't hide a missing precaution" {
+  expect heavy_findings_of([open])
+    == [shock(:warning, [0], :missing), shock(:precaution("lockout"), [0], :missing)]
+}

@@ -8,7 +8,7 @@ pub type Fault = missing | understated(Frozen<Warning>) | untranslated(Frozen<Wa
 // entry is explained. So the path has a warning that meets the duty before this one.
 pub fn explain(entries: [Entry], duty: Duty, path: [Size]) -> Fault {
   match duty.need {
-    :warning => :missing
+    :warning | :precaution(_) => :missing
     :strength(_) => :understated(last_warning(entries, Duty { ..duty, need: :warning }, path))
     :translation(level, _) => {
       :untranslated(last_warning(entries, Duty { ..duty, need: :strength(level) }, path))
