@@ -38,7 +38,11 @@ pub fn check_entries(manual: Manual, entries: [Entry], variant: Variant) -> List
       place = (duty.hazard, path[path.size - 1])
       if duty.need is not :precaution(_) and unwarned.has(place) { continue }
       if duty.need is :warning | :strength(_) { unwarned.add(place) }
-      findings.push(Finding { duty, path, fault: fault.explain(entries, duty, path) })
+      findings.push(Finding {
+        duty,
+        path,
+        fault: fault.explain(entries, flow, duty, effects, path),
+      })
     }
   }
 

@@ -133,3 +133,39 @@ test "a missing warning doesn't hide a missing precaution" {
   expect heavy_findings_of([open])
     == [shock(:warning, [0], :missing), shock(:precaution("lockout"), [0], :missing)]
 }
+
+test "a warning that follows the hazard is late" {
+  expect findings_of([plain, open, plain, warn(sign(:danger))])
+    == [shock(:warning, [0, 1], :late([1, 2, 3]))]
+}
+
+test "a precaution that's taken in the hazardous step, or after it, is late" {
+  danger = warn(sign(:danger))
+  expect heavy_findings_of([danger, open, lock])
+    == [shock(:precaution("lockout"), [0, 1], :late([1, 2]))]
+  expect heavy_findings_of([danger, Step { ..open, takes: ["lockout"] }])
+    == [shock(:precaution("lockout"), [0, 1], :late([1]))]
+}
+
+test "a hazard that's exposed again needs a new warning" {
+  expect findings_of([warn(sign(:danger)), open, close, plain], [(3, 1)])
+    == [shock(:warning, [0, 1, 2, 3, 1], :expired(2))]
+}
+
+test "an expired warning doesn't make up for a weak new one" {
+  expect findings_of([warn(sign(:danger)), open, close, warn(sign(:notice)), open])
+    == [shock(:strength(:warning), [0, 1, 2, 3, 4], :understated(sign(:notice)))]
+}
+
+test "removing a hazard beforehand neither excuses a warning nor makes one expire" {
+  expect findings_of([close, open]) == [shock(:warning, [0, 1], :missing)]
+  expect findings_of([warn(sign(:danger)), close, open]).is_empty()
+}
+
+test "a precaution mustn't be undone before the hazard, or while it's exposed" {
+  danger = warn(sign(:danger))
+  expect heavy_findings_of([danger, lock, unlock, open])
+    == [shock(:precaution("lockout"), [0, 1, 2, 3], :undone(2))]
+  expect heavy_findings_of([danger, lock, open, unlock, close])
+    == [shock(:precaution("lockout"), [0, 1, 2, 3], :undone(3))]
+}

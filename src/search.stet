@@ -13,13 +13,15 @@ pub data Effect {
   expires: Bool = false,  // If the hazard is exposed, the cover ends with this step.
 }
 
+pub fn Effect.covers(self) -> Bool { @covers_before or @covers_after }
+
 // Where the reader stands between two steps.
 pub data State { is_exposed: Bool = false, is_covered: Bool = false }
 
 // The order of the things that a step does isn't known, so the worst one is assumed.
 pub fn State.after(self, effect: Effect) -> State {
   is_exposed = @is_exposed or effect.exposes
-  is_covered = @is_covered or effect.covers_before or effect.covers_after
+  is_covered = @is_covered or effect.covers()
   State {
     is_exposed: is_exposed and not effect.removes,
     is_covered: is_covered and not effect.uncovers and not (effect.expires and is_exposed),
@@ -39,7 +41,8 @@ data Visit { at: Size, state: State, parent: Size? }
 pub fn find_breaches(flow: Flow, effects: [Effect]) -> List<List<Size>> {
   require effects.size == flow.next.size
 
-  visits = explore(flow, effects)
+  start = flow.start else return []
+  visits = explore(flow, effects, start)
   var first_breach = List<Size?>.filled(effects.size, none)
   for index, visit in visits {
     if first_breach[visit.at] is none and visit.state.is_breached_by(effects[visit.at]) {
@@ -55,11 +58,18 @@ pub fn find_breaches(flow: Flow, effects: [Effect]) -> List<List<Size>> {
   paths
 }
 
-// Lists every state in which a reader can arrive at every entry, breadth first.
-fn explore(flow: Flow, effects: [Effect]) -> List<Visit> {
-  require effects.size == flow.next.size
+// Returns a shortest way from an entry to one that gives the cover, including both.
+pub fn route_to_cover(flow: Flow, effects: [Effect], from: Size) -> List<Size>? {
+  require from < effects.size == flow.next.size
 
-  start = flow.start else return []
+  visits = explore(flow, effects, from)
+  path_to(visits, try visits.find_where(visit => effects[visit.at].covers()))
+}
+
+// Lists every state in which a reader from `start` can arrive at every entry, breadth first.
+fn explore(flow: Flow, effects: [Effect], start: Size) -> List<Visit> {
+  require start < effects.size == flow.next.size
+
   var visits: List<Visit> = [Visit { at: start, state: State {}, parent: none }]
   var is_seen = List.filled(4 * effects.size, false)
   is_seen[slot(start, State {})] = true
