@@ -47,7 +47,8 @@ pub data Procedure { id: Text, entries: List<Entry>, scope: Scope = :everywhere 
 pub data Entry { step: Frozen<Step>, exits: List<Exit>, scope: Scope = :everywhere }
 
 // `target` is the index of an entry. One past the last entry ends the procedure.
-pub data Exit { target: Size, scope: Scope = :everywhere }
+// `condition` is only for showing to people, and any exit may be taken at any time.
+pub data Exit { target: Size, condition: Text? = none, scope: Scope = :everywhere }
 
 pub fn Scope.includes(self, variant: Variant) -> Bool {
   match self {
