@@ -71,3 +71,13 @@ fn landing(entries: [Entry], variant: Variant, target: Size) -> Size? {
 
   none
 }
+
+// Returns the condition of the branch from one entry to another, unless it's the way straight
+// ahead.
+pub fn condition_between(entries: [Entry], variant: Variant, from: Size, to: Size) -> Text? {
+  taken = try entries[from].exits.first_where(exit => {
+    exit.scope.includes(variant) and landing(entries, variant, exit.target) == to
+  })
+
+  taken.condition
+}
