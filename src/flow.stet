@@ -37,6 +37,20 @@ pub spec fn Flow.describes(self, entries: [Entry], variant: Variant) -> Bool {
     }
 }
 
+// Each entry leads to the one after it. A route may begin anywhere.
+pub spec fn Flow.has_route(self, route: [Size]) -> Bool {
+  route.size > 0
+    and (every at in route { at < @next.size })
+    and every i in 1..route.size { @next[route[i - 1]].has(route[i]) }
+}
+
+pub spec fn Flow.has_path(self, path: [Size]) -> Bool { @has_route(path) and @start == path[0] }
+
+pub proof fn has_the_same_paths(flow: Flow, entries: [Entry], variant: Variant, path: [Size]) {
+  require flow.describes(entries, variant)
+  claim flow.has_path(path) == is_path(entries, variant, path)
+}
+
 pub fn Flow.of(entries: [Entry], variant: Variant) -> Flow {
   claim result.describes(entries, variant)
 

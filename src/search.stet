@@ -3,6 +3,8 @@
 // takes in every path, however often it loops, in time linear in the procedure's size.
 import ./flow { Flow }
 
+part proofs/search
+
 // What one step does to the hazard and its cover.
 pub data Effect {
   exposes: Bool = false,
@@ -33,6 +35,19 @@ pub fn State.is_breached_by(self, effect: Effect) -> Bool {
   effect.exposes and not @is_covered and not effect.covers_before
 }
 
+pub spec fn effect_at(effects: [Effect], at: Int) -> Effect { effects.get(at) else Effect {} }
+
+// The state of a reader who has done all of the path's steps.
+pub spec fn state_after(effects: [Effect], path: [Size]) -> State {
+  last = path.last() else return State {}
+  state_after(effects, path[..path.size - 1]).after(effect_at(effects, last))
+}
+
+pub spec fn ends_in_breach(effects: [Effect], path: [Size]) -> Bool {
+  path.last() is some(last)
+    and state_after(effects, path[..path.size - 1]).is_breached_by(effect_at(effects, last))
+}
+
 // The reader arrives at an entry in some state. `parent` is the visit that they came from.
 data Visit { at: Size, state: State, parent: Size? }
 
@@ -40,19 +55,45 @@ data Visit { at: Size, state: State, parent: Size? }
 // `effects` has one item for each entry.
 pub fn find_breaches(flow: Flow, effects: [Effect]) -> List<List<Size>> {
   require effects.size == flow.next.size
+  claim every path in result { flow.has_path(path) and ends_in_breach(effects, path) }
+  claim if result.is_empty() {
+    every path: List<Size> { not (flow.has_path(path) and ends_in_breach(effects, path)) }
+  }
 
   start = flow.start else return []
   visits = explore(flow, effects, start)
   var first_breach = List<Size?>.filled(effects.size, none)
   for index, visit in visits {
+    invariant first_breach.size == effects.size
+    invariant every breach in first_breach {
+      if breach is some(i) { i < visits.size and visits[i].is_breach(effects) }
+    }
+
+    invariant every i in 0..index {
+      if visits[i].is_breach(effects) { first_breach[visits[i].at] is not none }
+    }
+
     if first_breach[visit.at] is none and visit.state.is_breached_by(effects[visit.at]) {
       first_breach[visit.at] = index
     }
   }
 
   var paths = List<List<Size>>()
-  for breach in first_breach {
-    if breach is some(index) { paths.push(path_to(visits, index)) }
+  for at, breach in first_breach {
+    invariant every path in paths { flow.has_path(path) and ends_in_breach(effects, path) }
+    invariant if paths.is_empty() {
+      every i in 0..at { first_breach[i] is none }
+    }
+
+    index = breach else continue
+    proof trail_is_real(flow, effects, start, visits, index)
+    paths.push(path_to(visits, index))
+  }
+
+  prove every path: List<Size> {
+    if paths.is_empty() and flow.has_path(path) { not ends_in_breach(effects, path) }
+  } by {
+    visits_every_path(flow, effects, start, visits, path)
   }
 
   paths
@@ -61,14 +102,19 @@ pub fn find_breaches(flow: Flow, effects: [Effect]) -> List<List<Size>> {
 // Returns a shortest way from an entry to one that gives the cover, including both.
 pub fn route_to_cover(flow: Flow, effects: [Effect], from: Size) -> List<Size>? {
   require from < effects.size == flow.next.size
+  claim if result is some(route) { flow.has_route(route) and route[0] == from }
 
   visits = explore(flow, effects, from)
-  path_to(visits, try visits.find_where(visit => effects[visit.at].covers()))
+  index = try visits.find_where(visit => effects[visit.at].covers())
+  proof trail_is_real(flow, effects, from, visits, index)
+  path_to(visits, index)
 }
 
 // Lists every state in which a reader from `start` can arrive at every entry, breadth first.
 fn explore(flow: Flow, effects: [Effect], start: Size) -> List<Visit> {
   require start < effects.size == flow.next.size
+  claim is_tree(flow, effects, start, result)
+  claim every i in 0..result.size { is_expanded(flow, effects, result, result[i]) }
 
   var visits: List<Visit> = [Visit { at: start, state: State {}, parent: none }]
   var is_seen = List.filled(4 * effects.size, false)
@@ -76,9 +122,26 @@ fn explore(flow: Flow, effects: [Effect], start: Size) -> List<Visit> {
 
   var done = 0
   while done < visits.size {
+    invariant 0 <= done <= visits.size and is_seen.size == 4 * effects.size
+    invariant is_tree(flow, effects, start, visits)
+    invariant every s in 0..is_seen.size {
+      if is_seen[s] { has_slot(visits, s) }
+    }
+
+    invariant every i in 0..done { is_expanded(flow, effects, visits, visits[i]) }
+
     from = visits[done]
     state = from.state.after(effects[from.at])
-    for at in flow.next[from.at] {
+    for exit, at in flow.next[from.at] {
+      invariant done < visits.size and visits[done] == from and is_seen.size == 4 * effects.size
+      invariant is_tree(flow, effects, start, visits)
+      invariant every s in 0..is_seen.size {
+        if is_seen[s] { has_slot(visits, s) }
+      }
+
+      invariant every i in 0..done { is_expanded(flow, effects, visits, visits[i]) }
+      invariant every i in 0..exit { has_slot(visits, slot(flow.next[from.at][i], state)) }
+
       if is_seen[slot(at, state)] { continue }
       is_seen[slot(at, state)] = true
       visits.push(Visit { at, state, parent: done })
@@ -95,8 +158,14 @@ fn slot(at: Size, state: State) -> Int {
 }
 
 fn path_to(visits: [Visit], last: Size) -> List<Size> {
+  proved require last < visits.size and parents_come_first(visits)
+  claim result == trail(visits, last)
+
   var path: List<Size> = [visits[last].at], index = last
   while visits[index].parent is some(parent) {
+    invariant index < visits.size and path.size > 0 and path[path.size - 1] == visits[index].at
+    invariant trail(visits, last) == trail(visits, index) + path[..path.size - 1].reversed()
+
     index = parent
     path.push(visits[index].at)
   }
