@@ -1,6 +1,11 @@
 // What a manual owes a reader before they meet a hazard, and what each step does toward that.
-import ./manual { Level, Step, Warning }
-import ./search { Effect }
+import ./manual { Entry, Level, Step, Warning }
+import ./safety {
+  has_taken, is_exposed_in, is_left_exposed, is_protected_in, steps_on, still_holds,
+}
+import ./search { Effect, ends_in_breach, state_after }
+
+part proofs/duty
 
 pub data Duty { hazard: Text, need: Need }
 
@@ -35,4 +40,25 @@ pub fn Duty.effect_of(self, step: Step) -> Effect {
 
   warns = step.warnings.any(warning => @is_met_by(warning.value))
   Effect { exposes, removes, covers_before: warns, expires: removes }
+}
+
+pub spec fn Duty.is_met_in(self, step: Step) -> Bool {
+  any warning in step.warnings { @is_met_by(warning.value) }
+}
+
+// One of the first `count` steps gave a warning that meets the duty, and still holds at step `at`.
+pub spec fn Duty.was_met(self, steps: [Step], count: Int, at: Int) -> Bool {
+  count <= steps.size and any given in 0..count {
+    @is_met_in(steps[given]) and still_holds(steps, @hazard, given, at)
+  }
+}
+
+// The duty is broken at step `at`.
+pub spec fn Duty.is_broken(self, steps: [Step], at: Int) -> Bool {
+  if not 0 <= at < steps.size { return false }
+  exposes = steps[at].exposes.has(@hazard)
+  :precaution(name) = @need else return exposes and not @was_met(steps, at + 1, at)
+  is_exposed_in(steps, @hazard, at)
+    and (exposes or steps[at].undoes.has(name))
+    and not is_protected_in(steps, name, at)
 }
