@@ -16,6 +16,8 @@ pub type Fault =
 // A warning's duties are tried from the least demanding up, and only the first that's broken at an
 // entry is explained. So the path has a warning that meets the duty before this one.
 pub fn explain(entries: [Entry], flow: Flow, duty: Duty, effects: [Effect], path: [Size]) -> Fault {
+  claim if result is :late(route) { flow.has_route(route) and route[0] == path[path.size - 1] }
+
   match duty.need {
     :strength(_) => :understated(last_warning(entries, Duty { ..duty, need: :warning }, path))
     :translation(level, _) => {

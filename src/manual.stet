@@ -8,8 +8,10 @@ pub table Level | strength: Int {
   danger        | 3
 }
 
+pub type Languages = List<Text> where it.size > 0
+
 pub data Manual {
-  languages: List<Text>,
+  languages: Languages,
   variants: List<Variant>,
   rules: List<Rule> = [],
   procedures: List<Procedure>,
