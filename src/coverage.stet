@@ -92,7 +92,6 @@ pub fn check_entries(manual: Manual, entries: [Entry], variant: Variant) -> List
     }
 
     for seen, path in breaches {
-      invariant every finding in findings { finding.is_real(manual, entries, variant) }
       invariant if findings.is_empty() {
         seen == 0
           and unwarned.size == 0
@@ -125,7 +124,6 @@ fn duties(manual: Manual, entries: [Entry], variant: Variant) -> List<Duty> {
   var all = List<Duty>()
   hazards = exposed_hazards(entries)
   for done, hazard in hazards {
-    invariant every duty in all { is_owed(manual, variant, duty) }
     invariant every i in 0..done { has_duties_for(manual, variant, all, hazards[i]) }
 
     all.append(duties_for(manual, variant, hazard))

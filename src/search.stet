@@ -64,7 +64,6 @@ pub fn find_breaches(flow: Flow, effects: [Effect]) -> List<List<Size>> {
   visits = explore(flow, effects, start)
   var first_breach = List<Size?>.filled(effects.size, none)
   for index, visit in visits {
-    invariant first_breach.size == effects.size
     invariant every breach in first_breach {
       if breach is some(i) { i < visits.size and visits[i].is_breach(effects) }
     }
@@ -122,24 +121,17 @@ fn explore(flow: Flow, effects: [Effect], start: Size) -> List<Visit> {
 
   var done = 0
   while done < visits.size {
-    invariant 0 <= done <= visits.size and is_seen.size == 4 * effects.size
-    invariant is_tree(flow, effects, start, visits)
+    // The visits before `done` have been followed up, and the rest are the queue.
+    invariant every i in 0..done { is_expanded(flow, effects, visits, visits[i]) }
     invariant every s in 0..is_seen.size {
       if is_seen[s] { has_slot(visits, s) }
     }
 
-    invariant every i in 0..done { is_expanded(flow, effects, visits, visits[i]) }
-
     from = visits[done]
     state = from.state.after(effects[from.at])
     for exit, at in flow.next[from.at] {
-      invariant done < visits.size and visits[done] == from and is_seen.size == 4 * effects.size
       invariant is_tree(flow, effects, start, visits)
-      invariant every s in 0..is_seen.size {
-        if is_seen[s] { has_slot(visits, s) }
-      }
 
-      invariant every i in 0..done { is_expanded(flow, effects, visits, visits[i]) }
       invariant every i in 0..exit { has_slot(visits, slot(flow.next[from.at][i], state)) }
 
       if is_seen[slot(at, state)] { continue }

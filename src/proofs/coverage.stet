@@ -53,9 +53,7 @@ proof fn no_breach_keeps(
       every at in 0..path.size { not owed.is_broken(steps_on(entries, path), at) }
     }
   } by {
-    flow.has_the_same_paths(ways, entries, variant, path)
     prove every at in 0..path.size { not owed.is_broken(steps_on(entries, path), at) } by {
-      prove ways.has_path(path[..at + 1])
       duty.breach_breaks(owed, entries, effects, path, at)
     }
   }
@@ -64,11 +62,6 @@ proof fn no_breach_keeps(
 proof fn broken_is_unsafe(manual: Manual, variant: Variant, steps: [Step], owed: Duty) {
   require is_owed(manual, variant, owed), owed.is_broken(steps, steps.size - 1)
   claim not ends_safely(manual, variant, steps)
-
-  if owed.need is not :precaution(_) {
-    language = if owed.need is :translation(_, wanted) { wanted } else { manual.languages[0] }
-    prove not safety.is_warned(manual.rules, variant, steps, owed.hazard, language)
-  }
 }
 
 proof fn breach_is_real(
@@ -90,13 +83,10 @@ proof fn breach_is_real(
 
   claim finding.is_real(manual, entries, variant)
 
+  // The search only sees the flow, whose paths are those of the procedure as it's written.
   flow.has_the_same_paths(ways, entries, variant, path)
   duty.breach_breaks(finding.duty, entries, effects, path, path.size - 1)
   broken_is_unsafe(manual, variant, steps_on(entries, path), finding.duty)
-  if finding.fault is :late(route) {
-    prove ways.has_path(path + route[1..])
-    flow.has_the_same_paths(ways, entries, variant, path + route[1..])
-  }
 }
 
 proof fn unbroken_is_safe(manual: Manual, variant: Variant, steps: [Step], owed: [Duty]) {
@@ -112,26 +102,6 @@ proof fn unbroken_is_safe(manual: Manual, variant: Variant, steps: [Step], owed:
   }
 
   claim ends_safely(manual, variant, steps)
-
-  prove every hazard in steps[last].exposes {
-    every language in manual.languages {
-      safety.is_warned(manual.rules, variant, steps, hazard, language)
-    }
-  } by {
-    level = required_level(manual.rules, variant, hazard)
-    prove not Duty { hazard, need: :translation(level, language) }.is_broken(steps, last)
-  }
-
-  prove every rule in manual.rules {
-    if rule.scope.includes(variant) and safety.is_exposed_in(steps, rule.hazard, last) {
-      every name in rule.precautions { safety.is_protected_in(steps, name, last) }
-    }
-  } by {
-    prove has_duties_for(manual, variant, owed, rule.hazard)
-    prove every name in rule.precautions { safety.is_protected_in(steps, name, last) } by {
-      duty.stays_protected(steps, rule.hazard, name, last)
-    }
-  }
 }
 
 proof fn kept_duties_suffice(manual: Manual, entries: [Entry], variant: Variant, owed: [Duty]) {

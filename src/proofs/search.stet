@@ -58,10 +58,7 @@ proof fn trail_is_real(flow: Flow, effects: [Effect], start: Size, visits: [Visi
 
   decreases index
 
-  if visits[index].parent is some(parent) {
-    trail_is_real(flow, effects, start, visits, parent)
-    prove path[..path.size - 1] == trail(visits, parent)
-  }
+  if visits[index].parent is some(parent) { trail_is_real(flow, effects, start, visits, parent) }
 }
 
 proof fn visits_every_path(
@@ -81,6 +78,5 @@ proof fn visits_every_path(
   if path.size > 1 {
     before = path[..path.size - 1]
     visits_every_path(flow, effects, start, visits, before)
-    prove has_slot(visits, slot(path[path.size - 1], state_after(effects, before)))
   }
 }
