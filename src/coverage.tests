@@ -78,8 +78,12 @@ test "a weak warning doesn't cancel a strong one" {
   expect findings_of([warn(sign(:danger)), warn(sign(:notice)), open]).is_empty()
 }
 
-test "a blank translation doesn't count, and a weaker warning can't stand in for it" {
-  strong = sign(:danger, english: each("", " \n", "\u{a0}"))
+test "a translation may be in any script" {
+  expect findings_of([warn(sign(:danger, english: each("触电", "Ток", "صعق"))), open]).is_empty()
+}
+
+test "a placeholder for a translation doesn't count, and a weaker warning can't stand in for it" {
+  strong = sign(:danger, english: each("", " \n", "\u{a0}", "\u{ad}", "???", "-"))
   expect findings_of([warn(strong), warn(sign(:caution)), open])
     == [shock(:translation(:warning, "en"), [0, 1, 2], :untranslated(strong))]
 }

@@ -1,4 +1,5 @@
 // A manual as the checker sees it, with every reference between its parts resolved.
+import unicode
 
 // The signal words of a warning, from the weakest to the strongest.
 pub table Level | strength: Int {
@@ -59,9 +60,9 @@ pub fn Scope.includes(self, variant: Variant) -> Bool {
   }
 }
 
-// A blank text is only a placeholder for a translation.
+// A text with no letter in it, such as "" or "???", is only a placeholder for a translation.
 pub fn Warning.is_written_in(self, language: Str) -> Bool {
-  @text.get(language) is some(text) and not text.is_blank()
+  @text.get(language) is some(text) and text.chars.any(char => unicode.is_letter(char))
 }
 
 pub fn Rule.applies(self, variant: Variant, hazard: Str) -> Bool {
