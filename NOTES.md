@@ -23,3 +23,22 @@ SPEC.md leaves these open. Each is settled the safer way until the owner says ot
 5. Every reported failure shows a sequence of steps that a reader of that variant can really
    follow, and on which the rule is really broken.
 6. A misspelled name never switches a check off.
+
+## Other rules
+- Where several rules cover a hazard, the highest level and all of their precautions apply. A hazard
+  that no rule covers still needs a warning, of any level.
+- Every variant needs every one of the manual's languages. Texts in other languages are ignored.
+- A text with no letter in it, such as "" or "???", isn't a translation.
+- Removing a hazard that isn't exposed changes nothing. A step that exposes and removes a hazard has
+  it only during that step. A procedure may end with a hazard still exposed.
+- A step that both takes and undoes a precaution leaves it undone.
+- Nothing carries over from one procedure to another.
+- A variant that leaves a step out loses that step's `branches` and `then` too. A reader who's sent
+  there goes on to the next step in the list that the variant has.
+- A step that no path reaches isn't checked. A procedure that no variant has is listed as SKIP, and
+  doesn't fail.
+- For each step and hazard, only the gravest problem with the warning is shown: none at all, then
+  too weak, then untranslated. So mending one may bring up the next.
+- A manual is refused if it has an unknown key, a name that's undeclared, blank or declared twice, a
+  variant named like a feature, an empty `only`, an empty procedure, or no language, variant or
+  procedure. Names are compared exactly, including their case.
