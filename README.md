@@ -2,7 +2,7 @@
 
 A library, with the command `warncheck`, that checks that every path through a maintenance procedure
 warns of each hazard before the reader meets it, for every machine variant and language. It passes
-the procedure, or shows a shortest path to each step that isn't safe.
+the procedure, or shows a shortest path to each step that breaks a rule.
 
     stet release -o out/warncheck
     out/warncheck examples/press.json
@@ -75,16 +75,16 @@ src/safety.stet defines "safe".
   in every language, by a warning that hasn't expired and is as strong as every rule asks. And each
   required precaution is in place for as long as its hazard is exposed.
 - Each finding's path is one that a reader of that variant can follow from the beginning, and its
-  last step isn't safe, for want of the warning or precaution that the finding names. So a safe
-  procedure never fails. The steps that go on to a late warning can be followed too.
+  last step isn't safe. So a safe procedure never fails. The steps that go on to a late warning can
+  be followed too.
 
 The proofs take three short definitions in src/manual.stet as given: the order of the levels, which
 variants `only` matches, and what counts as a translation.
 
-These are **only tested**: those definitions, reading the JSON and refusing unknown names, which kind
-of failure a finding is called, that every unsafe step is reported and by a shortest path, the
-report's text and the exit codes. Besides examples, a slow model walks the paths of a thousand random
-manuals. That the checker ends and doesn't panic is only tested too.
+These are **only tested**: those definitions, reading the JSON and refusing unknown names, what a
+finding blames and which kind of failure it's called, that each broken rule is reported and by a
+shortest path, the report's text, the exit codes, and that the checker ends without a panic. Besides
+examples, a slow model walks the paths of up to eight steps in a thousand small random manuals.
 
 Nothing checks that a translation says the right thing, or that editors have listed all of a step's
 hazards.
