@@ -1,131 +1,46 @@
-// Compares the reader and the checker with a slow model, on random small manuals. The model works
-// on the manual as it's written, walks every path up to a length, and judges each by looking back.
-import json { Json }
-import random
+// Compares the reader and the checker with a slow model, on random manuals. The model works on the
+// manual as it's written, walks its paths, and judges each by looking back.
+import ./books {
+  Book, Job, Machine, Sign, Task, hazards, languages, levels, precautions, random_book,
+  translations,
+}
 import ./coverage { Finding }
 import ./source
 
-const max_path_size = 8
-const levels: List<Text> = ["notice", "caution", "warning", "danger"]
-const hazards: List<Text> = ["shock", "heat"]
-const precautions: List<Text> = ["lockout", "gloves"]
-const languages: List<Text> = ["de", "en"]
+// Every path of up to `always_walked` steps is walked. So are longer ones, of up to twice the
+// procedure's size, until there are more than `path_budget` in all.
+const always_walked = 8
+const path_budget = 100
 
-data Book is Json {
-  languages: List<Text>,
-  features: List<Text>,
-  variants: List<Machine>,
-  hazards: List<Text>,
-  precautions: List<Text>,
-  rules: List<HouseRule>,
-  warnings: List<Sign>,
-  steps: List<Task>,
-  procedures: List<Job>,
-}
+// One procedure, as the reader of one variant sees it.
+type Model { book: read Book, job: read Job, machine: read Machine }
 
-data Machine { id: Text, features: List<Text> }
-data HouseRule { hazard: Text, level: Text, precautions: List<Text>, only: List<Text>? }
-data Sign { id: Text, hazard: Text, level: Text, text: Map<Text, Text> }
-data Job { id: Text, steps: List<Line> }
-data Line { step: Text, label: Text, only: List<Text>?, branches: List<Branch>, then: Text? }
-data Branch { condition: Text, goto: Text, only: List<Text>? }
-
-Branch is Json { condition as "if" }
-
-data Task {
-  id: Text,
-  warnings: List<Text>,
-  exposes: List<Text>,
-  removes: List<Text>,
-  takes: List<Text>,
-  undoes: List<Text>,
-}
-
-fn one_of(edit rng: random.Rng, names: [Text]) -> Text { names[rng.below(names.size)] }
-
-fn some_of(edit rng: random.Rng, names: [Text], percent: Int) -> List<Text> {
-  names.filter(_ => rng.below(100) < percent)
-}
-
-fn random_scope(edit rng: random.Rng) -> List<Text>? {
-  names = some_of(edit rng, ["small", "big", "mains"], 12)
-  if names.is_empty() { none } else { names }
-}
-
-fn random_book(seed: u64) -> Book {
-  var rng = random.new(seed)
-  labels = List.filled_by(2 + rng.below(5), at => "{at}")
-  targets = labels + ["end"]
-  sign_ids: List<Text> = ["a", "b", "c", "d"]
-  signs = sign_ids.map(id => Sign {
-    id,
-    hazard: one_of(edit rng, hazards),
-    level: one_of(edit rng, levels),
-    text: Map.of(some_of(edit rng, languages, 90), language => {
-      (language, one_of(edit rng, ["Achtung", "Achtung", "Achtung", " "]))
-    }),
-  })
-
-  rules = List.filled_by(rng.below(4), _ => HouseRule {
-    hazard: one_of(edit rng, hazards),
-    level: one_of(edit rng, levels),
-    precautions: some_of(edit rng, precautions, 30),
-    only: random_scope(edit rng),
-  })
-
-  steps = labels.map(id => Task {
-    id,
-    warnings: some_of(edit rng, sign_ids, if id == "0" { 70 } else { 20 }),
-    exposes: some_of(edit rng, hazards, 25),
-    removes: some_of(edit rng, hazards, 20),
-    takes: some_of(edit rng, precautions, if id == "0" { 70 } else { 20 }),
-    undoes: some_of(edit rng, precautions, 10),
-  })
-
-  lines = labels.map(label => Line {
-    step: if rng.below(5) == 0 { one_of(edit rng, labels) } else { label },
-    label,
-    only: random_scope(edit rng),
-    branches: some_of(edit rng, targets, 12).map(goto => {
-      Branch { condition: "so", goto, only: random_scope(edit rng) }
-    }),
-    then: if rng.below(8) == 0 { one_of(edit rng, targets) } else { none },
-  })
-
-  Book {
-    languages,
-    features: ["mains"],
-    variants: [Machine { id: "small", features: [] }, Machine { id: "big", features: ["mains"] }],
-    hazards,
-    precautions,
-    rules,
-    warnings: signs,
-    steps,
-    procedures: [Job { id: "job", steps: lines }],
+// The line at which a reader who's sent to `target` arrives.
+fn Model.landing(self, target: Size) -> Size? {
+  for at in target..@job.steps.size {
+    if @machine.has(@job.steps[at].only) { return at }
   }
+
+  none
 }
 
-type Model { book: Book, machine: Machine }
-
-fn Model.has(self, only: List<Text>?) -> Bool {
-  names = only else return true
-  names.has(@machine.id) or @machine.features.any(feature => names.has(feature))
+fn Model.landing_for(self, label: Text) -> Size? {
+  if label == "end" { return none }
+  @landing(@job.steps.find_where(line => line.label == label) else panic("no such label"))
 }
 
-// The lines that the reader may do next. A line's label is its index.
+// Where the reader goes from a line if they take no branch.
+fn Model.ahead(self, at: Size) -> Size? {
+  if @job.steps[at].then is some(label) { @landing_for(label) } else { @landing(at + 1) }
+}
+
+// The lines that the reader may do next.
 fn Model.choices(self, path: [Size]) -> List<Size> {
-  lines = @book.procedures[0].steps
-  var labels: List<Text> = ["0"]
-  if path.last() is some(at) {
-    labels = lines[at].branches.filter(it => @has(it.only)).map(it => it.goto)
-    labels.push(lines[at].then else "{at + 1}")
-  }
-
-  var choices = List<Size>()
-  for label in labels {
-    var at = label.to_int() else continue
-    while at < lines.size and not @has(lines[at].only) { at += 1 }
-    if at < lines.size { choices.push_unique(at) }
+  last = path.last() else return [@landing(0)].filter_map(at => at)
+  var choices = [@ahead(last)].filter_map(at => at)
+  for branch in @job.steps[last].branches {
+    if not @machine.has(branch.only) { continue }
+    if @landing_for(branch.goto) is some(at) { choices.push_unique(at) }
   }
 
   choices
@@ -139,8 +54,19 @@ fn Model.is_path(self, path: [Size]) -> Bool {
   true
 }
 
+fn Model.paths(self) -> List<List<Size>> {
+  var paths = List<List<Size>>(), longest: List<List<Size>> = [[]]
+  for size in 1..=max(always_walked, 2 * @job.steps.size) {
+    if size > always_walked and paths.size > path_budget { break }
+    longest = longest.flat_map(path => @choices(path).map(at => path + [at]))
+    paths.extend(longest)
+  }
+
+  paths
+}
+
 fn Model.task(self, at: Size) -> read Task {
-  @book.steps.first_where(it => it.id == @book.procedures[0].steps[at].step) else panic("no step")
+  @book.steps.first_where(it => it.id == @job.steps[at].step) else panic("no such step")
 }
 
 // Whether the hazard is there during the path's last step.
@@ -176,10 +102,14 @@ fn Model.is_protected(self, path: [Size], precaution: Text) -> Bool {
 
 fn rank(level: Text) -> Int { levels.find(level) else panic("no such level") }
 
+fn is_in(sign: Sign, language: Text) -> Bool {
+  sign.text.get(language) is some(text) and translations.has(text)
+}
+
 // What's wrong at the path's last step: "unwarned", "weak", or a language or precaution that lacks.
 fn Model.complaints(self, path: [Size], hazard: Text) -> List<Text> {
   task = @task(path[path.size - 1])
-  rules = @book.rules.filter(rule => rule.hazard == hazard and @has(rule.only))
+  rules = @book.rules.filter(rule => rule.hazard == hazard and @machine.has(rule.only))
   var complaints = precautions.filter(name => {
     rules.any(rule => rule.precautions.has(name))
       and not @is_protected(path, name)
@@ -192,7 +122,7 @@ fn Model.complaints(self, path: [Size], hazard: Text) -> List<Text> {
   strong = signs.filter(sign => rules.all(rule => rank(sign.level) >= rank(rule.level)))
   if signs.is_empty() { return complaints + ["unwarned"] }
   if strong.is_empty() { return complaints + ["weak"] }
-  complaints + languages.filter(name => not strong.any(sign => sign.text.get(name) == "Achtung"))
+  complaints + languages.filter(name => not strong.any(sign => is_in(sign, name)))
 }
 
 fn complaint_of(finding: Finding) -> Text {
@@ -203,25 +133,22 @@ fn complaint_of(finding: Finding) -> Text {
   }
 }
 
-// Every complaint about this path, or a longer one, is reported with a path that's no longer. A
-// graver complaint about the warning at the same step may stand in for it.
-fn Model.expect_reported(self, findings: [Finding], path: [Size]) {
-  for at in @choices(path) {
-    longer = path + [at]
+// Every complaint about a path is reported, with a path that's no longer. A graver complaint about
+// the warning at the same step may stand in for it.
+fn Model.expect_reported(self, findings: [Finding]) {
+  for path in @paths() {
     for hazard in hazards {
-      here = findings.filter(it => it.duty.hazard == hazard and it.path.last() == at)
-      for complaint in @complaints(longer, hazard) {
+      for complaint in @complaints(path, hazard) {
         is_language = languages.has(complaint)
-        expect here.any(it => {
+        expect findings.any(it => {
+          if it.duty.hazard != hazard or it.path.last() != path.last() { return false }
           found = complaint_of(it)
-          (found == complaint and it.path.size <= longer.size)
+          (found == complaint and it.path.size <= path.size)
             or (found == "unwarned" and (complaint == "weak" or is_language))
             or (found == "weak" and is_language)
         })
       }
     }
-
-    if longer.size < max_path_size { @expect_reported(findings, longer) }
   }
 }
 
@@ -262,7 +189,7 @@ fn Model.expect_real(self, finding: Finding) -> Text {
     }
     :untranslated(warning) => {
       expect @signs(path, hazard).any(sign => {
-        sign.id == warning.id and sign.text.get(complaint_of(finding)) != "Achtung"
+        sign.id == warning.id and not is_in(sign, complaint_of(finding))
       })
 
       "untranslated"
@@ -270,19 +197,35 @@ fn Model.expect_real(self, finding: Finding) -> Text {
   }
 }
 
-// Returns the faults that were found, and "pass" for a variant with none.
+// A model for each procedure and each variant that has it.
+fn models_of(book: Book) -> List<Model> {
+  var models = List<Model>()
+  for job in book.procedures {
+    for machine in book.variants {
+      if machine.has(job.only) { models.push(Model { book, job, machine }) }
+    }
+  }
+
+  models
+}
+
+// Returns the faults that were found, and "pass" for a variant with none. Those of a procedure of
+// more than ten steps are marked as long.
 fn compare(seed: u64) -> List<Text> {
   book = random_book(seed)
-  manual = source.read_manual(json.encode(book))
+  manual = source.read_manual(book.json())
   verdicts = coverage.check(manual)
-  expect verdicts.map(verdict => verdict.variant.id) == ["small", "big"]
+  models = models_of(book)
+  expect verdicts.map(verdict => "{verdict.procedure.id} {verdict.variant.id}")
+    == models.map(model => "{model.job.id} {model.machine.id}")
 
   var outcomes = List<Text>()
-  for index, verdict in verdicts {
-    model = Model { book, machine: book.variants[index] }
-    model.expect_reported(verdict.findings, [])
-    for finding in verdict.findings { outcomes.push(model.expect_real(finding)) }
-    if verdict.findings.is_empty() { outcomes.push("pass") }
+  for index, model in models {
+    findings = verdicts[index].findings
+    size = if model.job.steps.size > 10 { "long" } else { "short" }
+    model.expect_reported(findings)
+    for finding in findings { outcomes.push("{size} {model.expect_real(finding)}") }
+    if findings.is_empty() { outcomes.push("{size} pass") }
   }
 
   outcomes
@@ -297,5 +240,5 @@ test "it agrees on a fixed set of manuals, which has every outcome many times" {
     for outcome in compare(u64(seed)) { counts.increment(outcome) }
   }
 
-  expect counts.size == 7 and counts.all((_, count) => count >= 20)
+  expect counts.size == 2 * 7 and counts.all((_, count) => count >= 20)
 }
