@@ -152,48 +152,125 @@ fn Model.expect_reported(self, findings: [Finding]) {
   }
 }
 
-fn Model.gives(self, at: Size, finding: Finding) -> Bool {
-  if finding.duty.need is :precaution(name) { return @task(at).takes.has(name) }
-  not @signs([at], finding.duty.hazard).is_empty()
+// Only the gravest problem with a step's warning is reported, and nothing is reported twice.
+fn expect_no_repeats(findings: [Finding]) {
+  for finding in findings {
+    complaint = complaint_of(finding)
+    here = findings
+      .filter(it => it.duty.hazard == finding.duty.hazard and it.path.last() == finding.path.last())
+      .map(it => complaint_of(it))
+    expect here.count(other => other == complaint) == 1
+    if complaint == "unwarned" or complaint == "weak" {
+      expect here.all(other => other == complaint or precautions.has(other))
+    }
+  }
 }
 
-// The finding is real, and so is its explanation. Returns the name of its fault.
-fn Model.expect_real(self, finding: Finding) -> Text {
+// The line gives a warning of the hazard, or takes the precaution that the complaint is about.
+fn Model.gives(self, at: Size, hazard: Text, complaint: Text) -> Bool {
+  if precautions.has(complaint) { return @task(at).takes.has(complaint) }
+  not @signs([at], hazard).is_empty()
+}
+
+// How many steps on from a line the nearest one is that gives the cover. This follows every way on,
+// for as many steps as the procedure has.
+fn Model.distance_to_cover(self, from: Size, hazard: Text, complaint: Text) -> Size? {
+  var reached: List<Size> = [from]
+  for distance in 0..@job.steps.size {
+    if reached.any(at => @gives(at, hazard, complaint)) { return distance }
+    reached = Set.of(reached.flat_map(at => @choices([at]))).keys()
+  }
+
+  none
+}
+
+// The line that took the cover away, on a path that had it.
+fn Model.lapse(self, path: [Size], hazard: Text, complaint: Text) -> Size? {
+  last = path[path.size - 1]
+  is_precaution = precautions.has(complaint)
+  if is_precaution and @task(last).undoes.has(complaint) { return last }
+
+  given = try path[..path.size - 1].find_last_where(at => @gives(at, hazard, complaint))
+  for position in given..path.size - 1 {
+    task = @task(path[position])
+    is_over = task.removes.has(hazard) and @is_exposed(path[..=position], hazard)
+    if (if is_precaution { task.undoes.has(complaint) } else { is_over }) { return path[position] }
+  }
+
+  panic("the cover still holds")
+}
+
+// The sign of the hazard that the reader saw last, among those of at least this level.
+fn Model.last_sign(self, path: [Size], hazard: Text, level: Text) -> Sign {
+  for id in reverse path.flat_map(at => @task(at).warnings) {
+    sign = @book.warnings.first_where(it => it.id == id) else panic("no such warning")
+    if sign.hazard == hazard and rank(sign.level) >= rank(level) { return sign }
+  }
+
+  panic("the reader saw none")
+}
+
+fn Model.level_for(self, hazard: Text) -> Text {
+  rules = @book.rules.filter(rule => rule.hazard == hazard and @machine.has(rule.only))
+  levels[rules.map(rule => rank(rule.level)).max() else 0]
+}
+
+type Cause =
+  | missing
+  | late(Size)  // by this many steps
+  | expired(Size)
+  | undone(Size)
+  | understated(Text)
+  | untranslated(Text)
+
+fn Model.cause(self, path: [Size], hazard: Text, complaint: Text) -> Cause {
+  if complaint == "weak" { return :understated(@last_sign(path, hazard, "notice").id) }
+  if languages.has(complaint) {
+    return :untranslated(@last_sign(path, hazard, @level_for(hazard)).id)
+  }
+
+  if @lapse(path, hazard, complaint) is some(at) {
+    return if complaint == "unwarned" { :expired(at) } else { :undone(at) }
+  }
+
+  :late(@distance_to_cover(path[path.size - 1], hazard, complaint) else return :missing)
+}
+
+fn cause_of(finding: Finding) -> Cause {
+  match finding.fault {
+    :missing => :missing
+    :late(route) => :late(route.size - 1)
+    :expired(at) => :expired(at)
+    :undone(at) => :undone(at)
+    :understated(warning) => :understated(warning.id)
+    :untranslated(warning) => :untranslated(warning.id)
+  }
+}
+
+table Cause.kind(self) -> Str {
+  :missing         => "missing"
+  :late(_)         => "late"
+  :expired(_)      => "expired"
+  :undone(_)       => "undone"
+  :understated(_)  => "understated"
+  :untranslated(_) => "untranslated"
+}
+
+// The finding is real, and so is its explanation.
+fn Model.expect_real(self, finding: Finding) {
   path = finding.path
   hazard = finding.duty.hazard
-  expect @is_path(path) and @complaints(path, hazard).has(complaint_of(finding))
+  complaint = complaint_of(finding)
+  expect @is_path(path) and @complaints(path, hazard).has(complaint)
+  expect cause_of(finding) == @cause(path, hazard, complaint)
+  if finding.fault is :late(route) {
+    expect route.first() == path.last() and @is_path(path + route[1..])
+    expect @gives(route[route.size - 1], hazard, complaint)
+  }
 
-  was_given = path[..path.size - 1].any(at => @gives(at, finding))
-  match finding.fault {
-    :missing => {
-      expect not was_given
-      expect not @choices(path).any(at => @gives(at, finding))
-      "missing"
-    }
-    :late(route) => {
-      expect not was_given and route.first() == path.last()
-      expect @is_path(path + route[1..]) and @gives(route[route.size - 1], finding)
-      "late"
-    }
-    :expired(at) => {
-      expect was_given and path.has(at) and @task(at).removes.has(hazard)
-      "expired"
-    }
-    :undone(at) => {
-      expect path.has(at) and @task(at).undoes.has(complaint_of(finding))
-      "undone"
-    }
-    :understated(warning) => {
-      expect @signs(path, hazard).any(sign => sign.id == warning.id)
-      "understated"
-    }
-    :untranslated(warning) => {
-      expect @signs(path, hazard).any(sign => {
-        sign.id == warning.id and not is_in(sign, complaint_of(finding))
-      })
-
-      "untranslated"
-    }
+  // The sign that's blamed hasn't expired, so the complaint is about that one too.
+  if finding.fault is :understated(warning) | :untranslated(warning) {
+    expect @signs(path, hazard).any(sign => sign.id == warning.id)
   }
 }
 
@@ -224,7 +301,12 @@ fn compare(seed: u64) -> List<Text> {
     findings = verdicts[index].findings
     size = if model.job.steps.size > 10 { "long" } else { "short" }
     model.expect_reported(findings)
-    for finding in findings { outcomes.push("{size} {model.expect_real(finding)}") }
+    expect_no_repeats(findings)
+    for finding in findings {
+      model.expect_real(finding)
+      outcomes.push("{size} {cause_of(finding).kind()}")
+    }
+
     if findings.is_empty() { outcomes.push("{size} pass") }
   }
 
