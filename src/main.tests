@@ -1,5 +1,7 @@
 // These tests run the real main on a simulated machine.
 import server/scenarios { CommandResult, run_command, start_command, write_file }
+import ./books { random_book }
+import ./printed { expect_true_report }
 
 fn with_tool(scene: fn()) { scenarios.run(main, autostart: false, scene) }
 
@@ -64,6 +66,16 @@ test "each fault is shown with its path" with scenarios {
       == failure(`undone: step 4 undoes the precaution "gloves" while "cut" is exposed`, [
         "   1. warn", "   2. don", "   3. open", "-> 4. doff",
       ])
+  })
+}
+
+test "what it prints on a drawn manual is true, and so is its exit code" (seed: u64)
+    with scenarios {
+  with_tool(() => {
+    book = random_book(seed)
+    outcome = check_text(book.json())
+    expect outcome.exit_code == expect_true_report(book, outcome.stdout)
+    expect outcome.stderr == ""
   })
 }
 

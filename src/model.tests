@@ -13,7 +13,10 @@ const always_walked = 8
 const path_budget = 100
 
 // One procedure, as the reader of one variant sees it.
-type Model { book: read Book, job: read Job, machine: read Machine }
+pub data Model { book: read Book, job: read Job, machine: read Machine }
+
+// What the checker or the report says is wrong at the end of a path. See `Model.complaints`.
+pub data Told { hazard: Text, complaint: Text, path: List<Size> }
 
 // The line at which a reader who's sent to `target` arrives.
 fn Model.landing(self, target: Size) -> Size? {
@@ -24,13 +27,13 @@ fn Model.landing(self, target: Size) -> Size? {
   none
 }
 
-fn Model.landing_for(self, label: Text) -> Size? {
+pub fn Model.landing_for(self, label: Text) -> Size? {
   if label == "end" { return none }
   @landing(@job.steps.find_where(line => line.label == label) else panic("no such label"))
 }
 
 // Where the reader goes from a line if they take no branch.
-fn Model.ahead(self, at: Size) -> Size? {
+pub fn Model.ahead(self, at: Size) -> Size? {
   if @job.steps[at].then is some(label) { @landing_for(label) } else { @landing(at + 1) }
 }
 
@@ -46,7 +49,7 @@ fn Model.choices(self, path: [Size]) -> List<Size> {
   choices
 }
 
-fn Model.is_path(self, path: [Size]) -> Bool {
+pub fn Model.is_path(self, path: [Size]) -> Bool {
   for size in 0..path.size {
     if not @choices(path[..size]).has(path[size]) { return false }
   }
@@ -107,7 +110,7 @@ fn is_in(sign: Sign, language: Text) -> Bool {
 }
 
 // What's wrong at the path's last step: "unwarned", "weak", or a language or precaution that lacks.
-fn Model.complaints(self, path: [Size], hazard: Text) -> List<Text> {
+pub fn Model.complaints(self, path: [Size], hazard: Text) -> List<Text> {
   task = @task(path[path.size - 1])
   rules = @book.rules.filter(rule => rule.hazard == hazard and @machine.has(rule.only))
   var complaints = precautions.filter(name => {
@@ -135,17 +138,16 @@ fn complaint_of(finding: Finding) -> Text {
 
 // Every complaint about a path is reported, with a path that's no longer. A graver complaint about
 // the warning at the same step may stand in for it.
-fn Model.expect_reported(self, findings: [Finding]) {
+pub fn Model.expect_reported(self, told: [Told]) {
   for path in @paths() {
     for hazard in hazards {
       for complaint in @complaints(path, hazard) {
         is_language = languages.has(complaint)
-        expect findings.any(it => {
-          if it.duty.hazard != hazard or it.path.last() != path.last() { return false }
-          found = complaint_of(it)
-          (found == complaint and it.path.size <= path.size)
-            or (found == "unwarned" and (complaint == "weak" or is_language))
-            or (found == "weak" and is_language)
+        expect told.any(it => {
+          if it.hazard != hazard or it.path.last() != path.last() { return false }
+          (it.complaint == complaint and it.path.size <= path.size)
+            or (it.complaint == "unwarned" and (complaint == "weak" or is_language))
+            or (it.complaint == "weak" and is_language)
         })
       }
     }
@@ -153,21 +155,18 @@ fn Model.expect_reported(self, findings: [Finding]) {
 }
 
 // Only the gravest problem with a step's warning is reported, and nothing is reported twice.
-fn expect_no_repeats(findings: [Finding]) {
-  for finding in findings {
-    complaint = complaint_of(finding)
-    here = findings
-      .filter(it => it.duty.hazard == finding.duty.hazard and it.path.last() == finding.path.last())
-      .map(it => complaint_of(it))
-    expect here.count(other => other == complaint) == 1
-    if complaint == "unwarned" or complaint == "weak" {
-      expect here.all(other => other == complaint or precautions.has(other))
+pub fn expect_no_repeats(told: [Told]) {
+  for one in told {
+    here = told.filter(it => it.hazard == one.hazard and it.path.last() == one.path.last())
+    expect here.count(it => it.complaint == one.complaint) == 1
+    if one.complaint == "unwarned" or one.complaint == "weak" {
+      expect here.all(it => it.complaint == one.complaint or precautions.has(it.complaint))
     }
   }
 }
 
 // The line gives a warning of the hazard, or takes the precaution that the complaint is about.
-fn Model.gives(self, at: Size, hazard: Text, complaint: Text) -> Bool {
+pub fn Model.gives(self, at: Size, hazard: Text, complaint: Text) -> Bool {
   if precautions.has(complaint) { return @task(at).takes.has(complaint) }
   not @signs([at], hazard).is_empty()
 }
@@ -210,12 +209,12 @@ fn Model.last_sign(self, path: [Size], hazard: Text, level: Text) -> Sign {
   panic("the reader saw none")
 }
 
-fn Model.level_for(self, hazard: Text) -> Text {
+pub fn Model.level_for(self, hazard: Text) -> Text {
   rules = @book.rules.filter(rule => rule.hazard == hazard and @machine.has(rule.only))
   levels[rules.map(rule => rank(rule.level)).max() else 0]
 }
 
-type Cause =
+pub type Cause =
   | missing
   | late(Size)  // by this many steps
   | expired(Size)
@@ -223,7 +222,7 @@ type Cause =
   | understated(Text)
   | untranslated(Text)
 
-fn Model.cause(self, path: [Size], hazard: Text, complaint: Text) -> Cause {
+pub fn Model.cause(self, path: [Size], hazard: Text, complaint: Text) -> Cause {
   if complaint == "weak" { return :understated(@last_sign(path, hazard, "notice").id) }
   if languages.has(complaint) {
     return :untranslated(@last_sign(path, hazard, @level_for(hazard)).id)
@@ -275,7 +274,7 @@ fn Model.expect_real(self, finding: Finding) {
 }
 
 // A model for each procedure and each variant that has it.
-fn models_of(book: Book) -> List<Model> {
+pub fn models_of(book: Book) -> List<Model> {
   var models = List<Model>()
   for job in book.procedures {
     for machine in book.variants {
@@ -300,8 +299,14 @@ fn compare(seed: u64) -> List<Text> {
   for index, model in models {
     findings = verdicts[index].findings
     size = if model.job.steps.size > 10 { "long" } else { "short" }
-    model.expect_reported(findings)
-    expect_no_repeats(findings)
+    told = findings.map(it => Told {
+      hazard: it.duty.hazard,
+      complaint: complaint_of(it),
+      path: it.path,
+    })
+
+    model.expect_reported(told)
+    expect_no_repeats(told)
     for finding in findings {
       model.expect_real(finding)
       outcomes.push("{size} {cause_of(finding).kind()}")
