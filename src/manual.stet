@@ -54,6 +54,13 @@ pub data Entry { step: Frozen<Step>, exits: List<Exit>, scope: Scope = :everywhe
 pub data Exit { target: Size, condition: Text? = none, scope: Scope = :everywhere }
 
 pub fn Scope.includes(self, variant: Variant) -> Bool {
+  // One match is enough, by the variant's id or by any of its features.
+  claim if self is :only(names) {
+    result == (names.has(variant.id) or any feature in variant.features { names.has(feature) })
+  } else {
+    result
+  }
+
   match self {
     :everywhere => true
     :only(names) => names.any(name => name == variant.id or variant.features.has(name))
@@ -62,6 +69,10 @@ pub fn Scope.includes(self, variant: Variant) -> Bool {
 
 // A text with no letter in it, such as "" or "???", is only a placeholder for a translation.
 pub fn Warning.is_written_in(self, language: Str) -> Bool {
+  claim result == any key, text in @text {
+    key == language and any char in text.chars { unicode.is_letter(char) }
+  }
+
   @text.get(language) is some(text) and text.chars.any(char => unicode.is_letter(char))
 }
 

@@ -1,6 +1,6 @@
 // What it means for a reader to be safe, in terms of the steps that they've done. The checker is
 // proved against these definitions, which look back along a path and know nothing of its search.
-import ./manual { Entry, Manual, Rule, Step, Variant, Warning }
+import ./manual { Entry, Level, Manual, Rule, Step, Variant, Warning }
 
 pub spec fn steps_on(entries: [Entry], path: [Size]) -> [Step] {
   path.map(at => if at < entries.size { entries[at].step.value } else { Step { id: "" } })
@@ -37,10 +37,21 @@ pub spec fn is_protected_in(steps: [Step], precaution: Text, at: Int) -> Bool {
   0 <= at < steps.size and has_taken(steps, precaution, at) and not steps[at].undoes.has(precaution)
 }
 
+// The signal words that will do for each one that a rule may ask for. They're spelled out, so that
+// the proofs don't rest on the strengths that the checker compares.
+pub spec fn will_do(given: Level, required: Level) -> Bool {
+  match required {
+    :danger => given is :danger
+    :warning => given is :danger | :warning
+    :caution => given is :danger | :warning | :caution
+    :notice => true
+  }
+}
+
 pub spec fn satisfies_every_rule(rules: [Rule], variant: Variant, warning: Warning) -> Bool {
   every rule in rules {
     if rule.hazard == warning.hazard and rule.scope.includes(variant) {
-      warning.level.strength >= rule.level.strength
+      will_do(warning.level, rule.level)
     }
   }
 }
