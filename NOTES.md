@@ -28,7 +28,7 @@ SPEC.md leaves these open. Each is settled the safer way until the owner says ot
 - Where several rules cover a hazard, the highest level and all of their precautions apply. A hazard
   that no rule covers still needs a warning, of any level.
 - Every variant needs every one of the manual's languages. Texts in other languages are ignored.
-- A text with no letter in it, such as "" or "???", isn't a translation.
+- A text with no visible letter in it, such as "" or "???", isn't a translation.
 - Removing a hazard that isn't exposed changes nothing. A step that exposes and removes a hazard has
   it only during that step. A procedure may end with a hazard still exposed.
 - A step that both takes and undoes a precaution leaves it undone.

@@ -83,7 +83,7 @@ test "a translation may be in any script" {
 }
 
 test "a placeholder for a translation doesn't count, and a weaker warning can't stand in for it" {
-  strong = sign(:danger, english: each("", " \n", "\u{a0}", "\u{ad}", "???", "-"))
+  strong = sign(:danger, english: each("", " \n", "\u{a0}", "\u{ad}", "\u{3164}", "???", "-"))
   expect findings_of([warn(strong), warn(sign(:caution)), open])
     == [shock(:translation(:warning, "en"), [0, 1, 2], :untranslated(strong))]
 }

@@ -67,13 +67,19 @@ pub fn Scope.includes(self, variant: Variant) -> Bool {
   }
 }
 
-// A text with no letter in it, such as "" or "???", is only a placeholder for a translation.
+// A text with no visible letter in it, such as "" or "???", is only a placeholder for a
+// translation.
 pub fn Warning.is_written_in(self, language: Str) -> Bool {
   claim result == any key, text in @text {
-    key == language and any char in text.chars { unicode.is_letter(char) }
+    key == language and any char in text.chars { is_visible_letter(char) }
   }
 
-  @text.get(language) is some(text) and text.chars.any(char => unicode.is_letter(char))
+  @text.get(language) is some(text) and text.chars.any(char => is_visible_letter(char))
+}
+
+// A few letters, such as the Hangul filler, print as nothing.
+fn is_visible_letter(char: Char) -> Bool {
+  unicode.is_letter(char) and not unicode.is_default_ignorable(char)
 }
 
 pub fn Rule.applies(self, variant: Variant, hazard: Str) -> Bool {

@@ -10,3 +10,26 @@ test "a warning is only written in the very language that its text is under" {
   expect warning.is_written_in("de-CH")
   expect not warning.is_written_in(each("de", "de-ch", "de-CH ", "en", ""))
 }
+
+test "no character that a reader can't see counts as a translation" {
+  var invisible = 0
+  for code in 0..=0x10ffff {
+    char = Char.of(u32(code)) else continue
+    text = "{char}"
+    if not (text.is_blank() or char.is_unsafe_to_print() or unicode.is_default_ignorable(char)) {
+      continue
+    }
+
+    invisible += 1
+    warning = Warning {
+      id: "w",
+      hazard: "shock",
+      level: :danger,
+      text: Map.of_pairs([("en", text)]),
+    }
+
+    expect not warning.is_written_in("en")
+  }
+
+  expect invisible > 100
+}
