@@ -48,6 +48,15 @@ pub spec fn ends_in_breach(effects: [Effect], path: [Size]) -> Bool {
     and state_after(effects, path[..path.size - 1]).is_breached_by(effect_at(effects, last))
 }
 
+// One of the paths ends where this one does, and is no longer.
+pub spec fn has_as_short(paths: [List<Size>], path: [Size]) -> Bool {
+  any found in paths { found.last() == path.last() and found.size <= path.size }
+}
+
+pub spec fn leads_to_cover(flow: Flow, effects: [Effect], from: Int, route: [Size]) -> Bool {
+  flow.has_route(route) and route[0] == from and effect_at(effects, route[route.size - 1]).covers()
+}
+
 // The reader arrives at an entry in some state. `parent` is the visit that they came from.
 data Visit { at: Size, state: State, parent: Size? }
 
@@ -56,20 +65,22 @@ data Visit { at: Size, state: State, parent: Size? }
 pub fn find_breaches(flow: Flow, effects: [Effect]) -> List<List<Size>> {
   require effects.size == flow.next.size
   claim every path in result { flow.has_path(path) and ends_in_breach(effects, path) }
-  claim if result.is_empty() {
-    every path: List<Size> { not (flow.has_path(path) and ends_in_breach(effects, path)) }
+  claim every path: List<Size> {
+    if flow.has_path(path) and ends_in_breach(effects, path) { has_as_short(result, path) }
   }
 
   start = flow.start else return []
   visits = explore(flow, effects, start)
   var first_breach = List<Size?>.filled(effects.size, none)
   for index, visit in visits {
-    invariant every breach in first_breach {
-      if breach is some(i) { i < visits.size and visits[i].is_breach(effects) }
+    invariant every at, breach in first_breach {
+      if breach is some(i) {
+        i < index and visits[i].at == at and visits[i].is_breach(effects)
+      }
     }
 
     invariant every i in 0..index {
-      if visits[i].is_breach(effects) { first_breach[visits[i].at] is not none }
+      if visits[i].is_breach(effects) { first_breach[visits[i].at] is some(first) and first <= i }
     }
 
     if first_breach[visit.at] is none and visit.state.is_breached_by(effects[visit.at]) {
@@ -80,8 +91,8 @@ pub fn find_breaches(flow: Flow, effects: [Effect]) -> List<List<Size>> {
   var paths = List<List<Size>>()
   for at, breach in first_breach {
     invariant every path in paths { flow.has_path(path) and ends_in_breach(effects, path) }
-    invariant if paths.is_empty() {
-      every i in 0..at { first_breach[i] is none }
+    invariant every i in 0..at {
+      if first_breach[i] is some(first) { has_as_short(paths, trail(visits, first)) }
     }
 
     index = breach else continue
@@ -90,9 +101,16 @@ pub fn find_breaches(flow: Flow, effects: [Effect]) -> List<List<Size>> {
   }
 
   prove every path: List<Size> {
-    if paths.is_empty() and flow.has_path(path) { not ends_in_breach(effects, path) }
+    if flow.has_path(path) and ends_in_breach(effects, path) { has_as_short(paths, path) }
   } by {
     visits_every_path(flow, effects, start, visits, path)
+    prove every i in 0..visits.size {
+      if stands_for(effects, visits, i, path) { has_as_short(paths, path) }
+    } by {
+      first = first_breach[visits[i].at] else 0
+      trail_is_real(flow, effects, start, visits, first)
+      earlier_is_nearer(flow, effects, start, visits, first, i)
+    }
   }
 
   paths
@@ -101,10 +119,31 @@ pub fn find_breaches(flow: Flow, effects: [Effect]) -> List<List<Size>> {
 // Returns a shortest way from an entry to one that gives the cover, including both.
 pub fn route_to_cover(flow: Flow, effects: [Effect], from: Size) -> List<Size>? {
   require from < effects.size == flow.next.size
-  claim if result is some(route) { flow.has_route(route) and route[0] == from }
+  claim if result is some(route) { leads_to_cover(flow, effects, from, route) }
+  claim every other: List<Size> {
+    if leads_to_cover(flow, effects, from, other) {
+      result is some(route) and route.size <= other.size
+    }
+  }
 
   visits = explore(flow, effects, from)
-  index = try visits.find_where(visit => effects[visit.at].covers())
+  nearest = visits.find_where(visit => effects[visit.at].covers())
+  prove every other: List<Size> {
+    if leads_to_cover(flow, effects, from, other) {
+      nearest is some(first) and trail(visits, first).size <= other.size
+    }
+  } by {
+    visits_every_path(flow, effects, from, visits, other)
+    prove every i in 0..visits.size {
+      if stands_for(effects, visits, i, other) {
+        nearest is some(first) and trail(visits, first).size <= other.size
+      }
+    } by {
+      earlier_is_nearer(flow, effects, from, visits, nearest else 0, i)
+    }
+  }
+
+  index = try nearest
   proof trail_is_real(flow, effects, from, visits, index)
   path_to(visits, index)
 }
@@ -112,8 +151,8 @@ pub fn route_to_cover(flow: Flow, effects: [Effect], from: Size) -> List<Size>? 
 // Lists every state in which a reader from `start` can arrive at every entry, breadth first.
 fn explore(flow: Flow, effects: [Effect], start: Size) -> List<Visit> {
   require start < effects.size == flow.next.size
-  claim is_tree(flow, effects, start, result)
-  claim every i in 0..result.size { is_expanded(flow, effects, result, result[i]) }
+  claim is_tree(flow, effects, start, result) and is_breadth_first(result)
+  claim every i in 0..result.size { is_expanded(flow, effects, result, i) }
 
   var visits: List<Visit> = [Visit { at: start, state: State {}, parent: none }]
   var is_seen = List.filled(4 * effects.size, false)
@@ -122,17 +161,19 @@ fn explore(flow: Flow, effects: [Effect], start: Size) -> List<Visit> {
   var done = 0
   while done < visits.size {
     // The visits before `done` have been followed up, and the rest are the queue.
-    invariant every i in 0..done { is_expanded(flow, effects, visits, visits[i]) }
+    invariant every i in 0..done { is_expanded(flow, effects, visits, i) }
     invariant every s in 0..is_seen.size {
-      if is_seen[s] { has_slot(visits, s) }
+      if is_seen[s] { has_slot(visits, s, done) }
     }
+
+    invariant is_breadth_first(visits) and every visit in visits { visit.origin() <= done }
 
     from = visits[done]
     state = from.state.after(effects[from.at])
     for exit, at in flow.next[from.at] {
       invariant is_tree(flow, effects, start, visits)
-
-      invariant every i in 0..exit { has_slot(visits, slot(flow.next[from.at][i], state)) }
+      invariant is_breadth_first(visits) and every visit in visits { visit.origin() <= done }
+      invariant every i in 0..exit { has_slot(visits, slot(flow.next[from.at][i], state), done) }
 
       if is_seen[slot(at, state)] { continue }
       is_seen[slot(at, state)] = true
