@@ -25,6 +25,62 @@ pub spec fn Finding.is_real(self, manual: Manual, entries: [Entry], variant: Var
     }
 }
 
+// The manual's languages and rules ask for at least this much.
+pub spec fn is_owed(manual: Manual, variant: Variant, duty: Duty) -> Bool {
+  required = required_level(manual.rules, variant, duty.hazard)
+  match duty.need {
+    :warning => true
+    :strength(level) => level == required
+    :translation(level, language) => level == required and manual.languages.has(language)
+    :precaution(name) => any rule in manual.rules {
+      rule.applies(variant, duty.hazard) and rule.precautions.has(name)
+    }
+  }
+}
+
+// No shorter path breaks the same duty at the same entry.
+pub spec fn Finding.is_shortest(self, entries: [Entry], variant: Variant) -> Bool {
+  every other: List<Size> {
+    if other.last() == @path.last() and @duty.is_broken_on(entries, variant, other) {
+      @path.size <= other.size
+    }
+  }
+}
+
+// A finding says that the duty is broken at this entry, or that the warning there is missing or too
+// weak, which is graver than anything else about it.
+pub spec fn is_told(findings: [Finding], owed: Duty, at: Size?) -> Bool {
+  any finding in findings {
+    is_graver = finding.duty.hazard == owed.hazard
+      and finding.duty.need is :warning | :strength(_)
+      and owed.need is not :precaution(_)
+    finding.path.last() == at and (finding.duty == owed or is_graver)
+  }
+}
+
+// No step that breaks a duty is left out, however many others do.
+pub spec fn tells_all(
+  findings: [Finding],
+  manual: Manual,
+  entries: [Entry],
+  variant: Variant,
+) -> Bool {
+  every owed: Duty {
+    if is_owed(manual, variant, owed) { is_reported(findings, owed, entries, variant) }
+  }
+}
+
+pub spec fn is_reported(
+  findings: [Finding],
+  owed: Duty,
+  entries: [Entry],
+  variant: Variant,
+) -> Bool {
+  every path: List<Size> {
+    if owed.is_broken_on(entries, variant, path) { is_told(findings, owed, path.last()) }
+  }
+}
+
 // The beginning of a path is a path too, so this covers every step of every path.
 pub spec fn is_always_safe(manual: Manual, entries: [Entry], variant: Variant) -> Bool {
   every path: List<Size> {
@@ -34,7 +90,11 @@ pub spec fn is_always_safe(manual: Manual, entries: [Entry], variant: Variant) -
 
 pub spec fn Verdict.is_right(self, manual: Manual) -> Bool {
   (if @findings.is_empty() { is_always_safe(manual, @procedure.entries, @variant) })
-    and every finding in @findings { finding.is_real(manual, @procedure.entries, @variant) }
+    and tells_all(@findings, manual, @procedure.entries, @variant)
+    and every finding in @findings {
+      finding.is_real(manual, @procedure.entries, @variant)
+        and finding.is_shortest(@procedure.entries, @variant)
+    }
 }
 
 // Returns a verdict on each procedure, for each variant that has it.
@@ -71,7 +131,9 @@ pub fn check(manual: Manual) -> List<Verdict> {
 // Checks one procedure's entries for one variant, by the manual's rules and in its languages.
 pub fn check_entries(manual: Manual, entries: [Entry], variant: Variant) -> List<Finding> {
   claim if result.is_empty() { is_always_safe(manual, entries, variant) }
+  claim tells_all(result, manual, entries, variant)
   claim every finding in result { finding.is_real(manual, entries, variant) }
+  claim every finding in result { finding.is_shortest(entries, variant) }
 
   flow = Flow.of(entries, variant)
   owed = duties(manual, entries, variant)
@@ -81,33 +143,38 @@ pub fn check_entries(manual: Manual, entries: [Entry], variant: Variant) -> List
   var unwarned = Set<(Text, Size)>()
   for done, duty in owed {
     invariant every finding in findings { finding.is_real(manual, entries, variant) }
-    invariant if findings.is_empty() {
-      unwarned.size == 0 and every i in 0..done { is_kept(owed[i], entries, variant) }
-    }
+    invariant every finding in findings { finding.is_shortest(entries, variant) }
+    invariant lists_unwarned(unwarned, findings)
+    invariant every i in 0..done { is_reported(findings, owed[i], entries, variant) }
 
     effects = entries.map(entry => duty.effect_of(entry.step.value))
     breaches = search.find_breaches(flow, effects)
-    prove if breaches.is_empty() { is_kept(duty, entries, variant) } by {
-      no_breach_keeps(duty, entries, variant, flow, effects)
-    }
-
+    proof breaches_break(duty, entries, variant, flow, effects)
     for seen, path in breaches {
-      invariant if findings.is_empty() {
-        seen == 0
-          and unwarned.size == 0
-          and every i in 0..done { is_kept(owed[i], entries, variant) }
-      }
+      invariant every finding in findings { finding.is_real(manual, entries, variant) }
+      invariant every finding in findings { finding.is_shortest(entries, variant) }
+      invariant lists_unwarned(unwarned, findings)
+      invariant every i in 0..done { is_reported(findings, owed[i], entries, variant) }
+      invariant every i in 0..seen { is_told(findings, duty, breaches[i].last()) }
 
       place = (duty.hazard, path[path.size - 1])
       if duty.need is not :precaution(_) and unwarned.has(place) { continue }
       if duty.need is :warning | :strength(_) { unwarned.add(place) }
       finding = Finding { duty, path, fault: fault.explain(entries, flow, duty, effects, path) }
       proof breach_is_real(manual, entries, variant, flow, effects, finding)
+      prove finding.is_shortest(entries, variant)
       findings.push(finding)
     }
+
+    prove is_reported(findings, duty, entries, variant)
   }
 
+  proof listed_duties_suffice(findings, manual, entries, variant, owed)
   prove if findings.is_empty() { is_always_safe(manual, entries, variant) } by {
+    prove every each_duty in owed { is_kept(each_duty, entries, variant) } by {
+      unreported_is_kept(each_duty, entries, variant)
+    }
+
     kept_duties_suffice(manual, entries, variant, owed)
   }
 

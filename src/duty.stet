@@ -1,5 +1,6 @@
 // What a manual owes a reader before they meet a hazard, and what each step does toward that.
-import ./manual { Entry, Level, Step, Warning }
+import ./flow { is_path }
+import ./manual { Entry, Level, Step, Variant, Warning }
 import ./safety {
   has_taken, is_exposed_in, is_left_exposed, is_protected_in, steps_on, still_holds,
 }
@@ -61,4 +62,9 @@ pub spec fn Duty.is_broken(self, steps: [Step], at: Int) -> Bool {
   is_exposed_in(steps, @hazard, at)
     and (exposes or steps[at].undoes.has(name))
     and not is_protected_in(steps, name, at)
+}
+
+// A reader of the variant can follow the path, and its last step breaks the duty.
+pub spec fn Duty.is_broken_on(self, entries: [Entry], variant: Variant, path: [Size]) -> Bool {
+  is_path(entries, variant, path) and @is_broken(steps_on(entries, path), path.size - 1)
 }

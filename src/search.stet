@@ -69,6 +69,10 @@ pub fn find_breaches(flow: Flow, effects: [Effect]) -> List<List<Size>> {
     if flow.has_path(path) and ends_in_breach(effects, path) { has_as_short(result, path) }
   }
 
+  claim every j in 0..result.size {
+    every i in 0..j { result[i].last() != result[j].last() }
+  }
+
   start = flow.start else return []
   visits = explore(flow, effects, start)
   var first_breach = List<Size?>.filled(effects.size, none)
@@ -91,6 +95,11 @@ pub fn find_breaches(flow: Flow, effects: [Effect]) -> List<List<Size>> {
   var paths = List<List<Size>>()
   for at, breach in first_breach {
     invariant every path in paths { flow.has_path(path) and ends_in_breach(effects, path) }
+    invariant every path in paths { path[path.size - 1] < at }
+    invariant every j in 0..paths.size {
+      every i in 0..j { paths[i].last() != paths[j].last() }
+    }
+
     invariant every i in 0..at {
       if first_breach[i] is some(first) { has_as_short(paths, trail(visits, first)) }
     }

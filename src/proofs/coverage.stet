@@ -1,24 +1,13 @@
 // Why keeping every duty is the same as being safe.
 part of coverage
 
-// The manual's languages and rules ask for at least this much.
-spec fn is_owed(manual: Manual, variant: Variant, duty: Duty) -> Bool {
-  required = required_level(manual.rules, variant, duty.hazard)
-  match duty.need {
-    :warning => true
-    :strength(level) => level == required
-    :translation(level, language) => level == required and manual.languages.has(language)
-    :precaution(name) => any rule in manual.rules {
-      rule.applies(variant, duty.hazard) and rule.precautions.has(name)
-    }
-  }
-}
-
 spec fn has_duties_for(manual: Manual, variant: Variant, owed: [Duty], hazard: Text) -> Bool {
   level = required_level(manual.rules, variant, hazard)
-  (every language in manual.languages {
-    owed.has(Duty { hazard, need: :translation(level, language) })
-  })
+  owed.has(Duty { hazard, need: :warning })
+    and owed.has(Duty { hazard, need: :strength(level) })
+    and (every language in manual.languages {
+      owed.has(Duty { hazard, need: :translation(level, language) })
+    })
     and every rule in manual.rules {
       if rule.applies(variant, hazard) {
         every name in rule.precautions { owed.has(Duty { hazard, need: :precaution(name) }) }
@@ -34,7 +23,17 @@ spec fn is_kept(duty: Duty, entries: [Entry], variant: Variant) -> Bool {
   }
 }
 
-proof fn no_breach_keeps(
+// The set has just the places that a finding says have no warning, or too weak a one.
+spec fn lists_unwarned(unwarned: Set<(Text, Size)>, findings: [Finding]) -> Bool {
+  every hazard: Text {
+    every at: Size {
+      unwarned.has((hazard, at)) == is_told(findings, Duty { hazard, need: :warning }, at)
+    }
+  }
+}
+
+// The search only sees the flow, whose paths are those of the procedure as it's written.
+proof fn breaches_break(
   owed: Duty,
   entries: [Entry],
   variant: Variant,
@@ -42,10 +41,31 @@ proof fn no_breach_keeps(
   effects: [Effect],
 ) {
   require ways.describes(entries, variant), owed.has_effects(entries, effects)
-  require every path: List<Size> {
-    not (ways.has_path(path) and search.ends_in_breach(effects, path))
+  claim every path: List<Size> {
+    owed.is_broken_on(entries, variant, path)
+      == (ways.has_path(path) and search.ends_in_breach(effects, path))
+  } by {
+    flow.has_the_same_paths(ways, entries, variant, path)
+    if ways.has_path(path) {
+      duty.breach_breaks(owed, entries, effects, path, path.size - 1)
+    }
   }
+}
 
+proof fn later_steps_dont_matter(owed: Duty, first: [Step], steps: [Step]) {
+  spec last = first.size - 1
+
+  require 0 < first.size <= steps.size, every i in 0..first.size { identical(first[i], steps[i]) }
+
+  claim owed.is_broken(first, last) == owed.is_broken(steps, last)
+
+  prove every i in 0..first.size {
+    safety.is_exposed_in(first, owed.hazard, i) == safety.is_exposed_in(steps, owed.hazard, i)
+  }
+}
+
+proof fn unreported_is_kept(owed: Duty, entries: [Entry], variant: Variant) {
+  require is_reported([], owed, entries, variant)
   claim is_kept(owed, entries, variant)
 
   prove every path: List<Size> {
@@ -54,7 +74,35 @@ proof fn no_breach_keeps(
     }
   } by {
     prove every at in 0..path.size { not owed.is_broken(steps_on(entries, path), at) } by {
-      duty.breach_breaks(owed, entries, effects, path, at)
+      prove not owed.is_broken_on(entries, variant, path[..at + 1])
+      later_steps_dont_matter(owed, steps_on(entries, path[..at + 1]), steps_on(entries, path))
+    }
+  }
+}
+
+// A duty about a hazard that no entry exposes can't be broken.
+proof fn listed_duties_suffice(
+  findings: [Finding],
+  manual: Manual,
+  entries: [Entry],
+  variant: Variant,
+  owed: [Duty],
+) {
+  require every entry in entries {
+    every hazard in entry.step.exposes { has_duties_for(manual, variant, owed, hazard) }
+  }
+
+  require every each_duty in owed { is_reported(findings, each_duty, entries, variant) }
+  claim tells_all(findings, manual, entries, variant)
+
+  prove every other: Duty {
+    if is_owed(manual, variant, other) { is_reported(findings, other, entries, variant) }
+  } by {
+    if any entry in entries { entry.step.exposes.has(other.hazard) } {
+      prove has_duties_for(manual, variant, owed, other.hazard)
+      prove owed.has(other) by { cases other.need }
+    } else {
+      prove every path: List<Size> { not other.is_broken_on(entries, variant, path) }
     }
   }
 }
