@@ -15,14 +15,13 @@ pub data Finding { duty: Duty, path: List<Size>, fault: Fault }
 pub data Verdict { procedure: read Procedure, variant: read Variant, findings: List<Finding> }
 
 // A reader of the variant can follow the path, and its last step breaks the duty and isn't safe.
+// The fault says truly why.
 pub spec fn Finding.is_real(self, manual: Manual, entries: [Entry], variant: Variant) -> Bool {
   steps = steps_on(entries, @path)
   is_path(entries, variant, @path)
     and @duty.is_broken(steps, steps.size - 1)
     and not ends_safely(manual, variant, steps)
-    and if @fault is :late(route) {
-      route.size > 0 and is_path(entries, variant, @path + route[1..])
-    }
+    and @fault.is_right(@duty, entries, variant, @path)
 }
 
 // The manual's languages and rules ask for at least this much.
@@ -159,9 +158,19 @@ pub fn check_entries(manual: Manual, entries: [Entry], variant: Variant) -> List
 
       place = (duty.hazard, path[path.size - 1])
       if duty.need is not :precaution(_) and unwarned.has(place) { continue }
+
+      // The lesser duty came earlier, and would have marked this place if it were broken here.
+      prove if duty.lesser() is some(lesser) {
+        not lesser.is_broken_on(entries, variant, path)
+      } by {
+        prove if duty.lesser() is some(lesser) { is_reported(findings, lesser, entries, variant) }
+        prove not is_told(findings, Duty { ..duty, need: :warning }, path.last())
+      }
+
       if duty.need is :warning | :strength(_) { unwarned.add(place) }
-      finding = Finding { duty, path, fault: fault.explain(entries, flow, duty, effects, path) }
-      proof breach_is_real(manual, entries, variant, flow, effects, finding)
+      why = fault.explain(entries, proof_only(variant), flow, duty, effects, path)
+      finding = Finding { duty, path, fault: why }
+      proof broken_is_unsafe(manual, variant, steps_on(entries, path), duty)
       prove finding.is_shortest(entries, variant)
       findings.push(finding)
     }
@@ -184,6 +193,7 @@ pub fn check_entries(manual: Manual, entries: [Entry], variant: Variant) -> List
 // Each hazard's duties come in order, from the least demanding up.
 fn duties(manual: Manual, entries: [Entry], variant: Variant) -> List<Duty> {
   claim every duty in result { is_owed(manual, variant, duty) }
+  claim lesser_ones_come_first(result)
   claim every entry in entries {
     every hazard in entry.step.exposes { has_duties_for(manual, variant, result, hazard) }
   }
@@ -192,6 +202,7 @@ fn duties(manual: Manual, entries: [Entry], variant: Variant) -> List<Duty> {
   hazards = exposed_hazards(entries)
   for done, hazard in hazards {
     invariant every i in 0..done { has_duties_for(manual, variant, all, hazards[i]) }
+    invariant lesser_ones_come_first(all)
 
     all.append(duties_for(manual, variant, hazard))
   }
@@ -201,6 +212,7 @@ fn duties(manual: Manual, entries: [Entry], variant: Variant) -> List<Duty> {
 
 fn duties_for(manual: Manual, variant: Variant, hazard: Text) -> List<Duty> {
   claim every duty in result { is_owed(manual, variant, duty) }
+  claim lesser_ones_come_first(result)
   claim has_duties_for(manual, variant, result, hazard)
 
   level = required_level(manual.rules, variant, hazard)

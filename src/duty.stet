@@ -47,6 +47,20 @@ pub spec fn Duty.is_met_in(self, step: Step) -> Bool {
   any warning in step.warnings { @is_met_by(warning.value) }
 }
 
+// The step takes the precaution, or has a warning that meets the duty.
+pub spec fn Duty.is_given_by(self, step: Step) -> Bool {
+  if @need is :precaution(name) { step.takes.has(name) } else { @is_met_in(step) }
+}
+
+// The next less demanding duty about the same warning.
+pub spec fn Duty.lesser(self) -> Duty? {
+  match @need {
+    :strength(_) => Duty { ..self, need: :warning }
+    :translation(level, _) => Duty { ..self, need: :strength(level) }
+    :warning | :precaution(_) => none
+  }
+}
+
 // One of the first `count` steps gave a warning that meets the duty, and still holds at step `at`.
 pub spec fn Duty.was_met(self, steps: [Step], count: Int, at: Int) -> Bool {
   count <= steps.size and any given in 0..count {

@@ -15,6 +15,14 @@ spec fn has_duties_for(manual: Manual, variant: Variant, owed: [Duty], hazard: T
     }
 }
 
+spec fn lesser_ones_come_first(owed: [Duty]) -> Bool {
+  every j in 0..owed.size {
+    if owed[j].lesser() is some(lesser) {
+      any i in 0..j { owed[i] == lesser }
+    }
+  }
+}
+
 spec fn is_kept(duty: Duty, entries: [Entry], variant: Variant) -> Bool {
   every path: List<Size> {
     if is_path(entries, variant, path) {
@@ -110,31 +118,6 @@ proof fn listed_duties_suffice(
 proof fn broken_is_unsafe(manual: Manual, variant: Variant, steps: [Step], owed: Duty) {
   require is_owed(manual, variant, owed), owed.is_broken(steps, steps.size - 1)
   claim not ends_safely(manual, variant, steps)
-}
-
-proof fn breach_is_real(
-  manual: Manual,
-  entries: [Entry],
-  variant: Variant,
-  ways: Flow,
-  effects: [Effect],
-  finding: Finding,
-) {
-  spec path = finding.path
-
-  require ways.describes(entries, variant), finding.duty.has_effects(entries, effects)
-  require is_owed(manual, variant, finding.duty)
-  require ways.has_path(path), search.ends_in_breach(effects, path)
-  require if finding.fault is :late(route) {
-    ways.has_route(route) and route[0] == path[path.size - 1]
-  }
-
-  claim finding.is_real(manual, entries, variant)
-
-  // The search only sees the flow, whose paths are those of the procedure as it's written.
-  flow.has_the_same_paths(ways, entries, variant, path)
-  duty.breach_breaks(finding.duty, entries, effects, path, path.size - 1)
-  broken_is_unsafe(manual, variant, steps_on(entries, path), finding.duty)
 }
 
 proof fn unbroken_is_safe(manual: Manual, variant: Variant, steps: [Step], owed: [Duty]) {

@@ -6,7 +6,13 @@ pub spec fn Duty.has_effects(self, entries: [Entry], effects: [Effect]) -> Bool 
     and every at in 0..entries.size { effects[at] == @effect_of(entries[at].step.value) }
 }
 
-proof fn state_sums_up(duty: Duty, entries: [Entry], effects: [Effect], path: [Size], count: Int) {
+pub proof fn state_sums_up(
+  duty: Duty,
+  entries: [Entry],
+  effects: [Effect],
+  path: [Size],
+  count: Int,
+) {
   require duty.has_effects(entries, effects), every at in path { at < entries.size }
   require 0 <= count <= path.size
 
