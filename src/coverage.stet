@@ -98,6 +98,8 @@ pub spec fn Verdict.is_right(self, manual: Manual) -> Bool {
 
 // Returns a verdict on each procedure, for each variant that has it.
 pub fn check(manual: Manual) -> List<Verdict> {
+  claim never panics
+  claim terminates
   claim every verdict in result { verdict.is_right(manual) }
   claim every verdict in result {
     (any procedure in manual.procedures { identical(verdict.procedure, procedure) })

@@ -169,6 +169,9 @@ fn explore(flow: Flow, effects: [Effect], start: Size) -> List<Visit> {
 
   var done = 0
   while done < visits.size {
+    // Each pass takes one visit off the queue, and a slot only joins the queue once.
+    decreases visits.size - done + is_seen.count(it => not it)
+
     // The visits before `done` have been followed up, and the rest are the queue.
     invariant every i in 0..done { is_expanded(flow, effects, visits, i) }
     invariant every s in 0..is_seen.size {
@@ -179,7 +182,9 @@ fn explore(flow: Flow, effects: [Effect], start: Size) -> List<Visit> {
 
     from = visits[done]
     state = from.state.after(effects[from.at])
+    spec total = visits.size + is_seen.count(it => not it)
     for exit, at in flow.next[from.at] {
+      invariant visits.size + is_seen.count(it => not it) == total
       invariant is_tree(flow, effects, start, visits)
       invariant is_breadth_first(visits) and every visit in visits { visit.origin() <= done }
       invariant every i in 0..exit { has_slot(visits, slot(flow.next[from.at][i], state), done) }
