@@ -57,7 +57,10 @@ const end_label = "end"
 pub fn read_manual(text: Str) -> Manual {
   claim if succeeds {
     any source: Source {
-      json.means_strictly(json.unmarked(text), source) and source.is_read_as(result)
+      json.means_strictly(json.unmarked(text), source)
+        and source.is_read_as(result)
+        and source.has_sound_names()
+        and source.has_content()
     }
   }
 
@@ -92,38 +95,125 @@ fn Resolver.is_clean(self) -> Bool { @problems.is_empty() }
 fn Resolver.manual(edit self, source: Source) -> Manual {
   proved require identical(@written, source), @is_sound()
   claim if @is_clean() { source.is_read_as(result) }
+  claim if @is_clean() { source.has_sound_names() and source.has_content() }
 
-  for name in source.languages { _ = @declare(:language, name) }
-  for name in source.features { _ = @declare(:feature, name) }
-  for name in source.hazards { _ = @declare(:hazard, name) }
-  for name in source.precautions { _ = @declare(:precaution, name) }
+  @declare_all(:language, source.languages)
+  @declare_all(:feature, source.features)
+  @declare_all(:hazard, source.hazards)
+  @declare_all(:precaution, source.precautions)
 
   // With no variant or no procedure, a manual would pass although nothing had been checked.
   if source.variants.is_empty() { @problems.push("the manual has no variants") }
   if source.procedures.is_empty() { @problems.push("the manual has no procedures") }
 
-  var manual = Manual { languages: source.languages, variants: [], procedures: [] }
-  for variant in source.variants { manual.variants.push(@variant(variant)) }
-  for index, rule in source.rules { manual.rules.push(@rule("rule {index + 1}", rule)) }
-  for warning in source.warnings { @add_warning(warning) }
-  for step in source.steps { @add_step(step) }
-  for done, procedure in source.procedures {
-    invariant @is_sound() and manual.procedures.size == done
-    invariant if @is_clean() {
-      every i in 0..done {
-        source.has_procedure(manual.procedures[i], source.procedures[i])
-      }
-    }
+  variants = @read_variants(source.variants)
+  rules = @read_rules(source.rules)
+  @add_warnings(source.warnings)
+  @add_steps(source.steps)
+  procedures = @read_procedures(source.procedures)
+  Manual { languages: source.languages, variants, rules, procedures }
+}
 
-    manual.procedures.push(@procedure(procedure))
+fn Resolver.declare_all(edit self, kind: Kind, names: [Name]) {
+  proved require @is_sound(), names == @written.names_of(kind), kind is not :warning | :step
+  claim @follows(old self) and @has_declared(kind, names.size)
+
+  for done, name in names {
+    invariant @follows(old self) and @has_declared(kind, done)
+
+    _ = @declare(kind, name)
+  }
+}
+
+fn Resolver.read_variants(edit self, sources: [VariantSource]) -> List<Variant> {
+  proved require @is_sound(), identical(sources, @written.variants)
+  proved require @has_declared(:feature, @written.features.size)
+  claim @follows(old self) and @has_declared(:variant, sources.size)
+  claim result.size == sources.size and every i, source in sources { is_variant(result[i], source) }
+  claim if @is_clean() { sources.all(source => @written.knows_variant(source)) }
+
+  var variants = List<Variant>()
+  for done, source in sources {
+    invariant @follows(old self) and @has_declared(:variant, done)
+    invariant variants.size == done and every i in 0..done { is_variant(variants[i], sources[i]) }
+    invariant if @is_clean() { sources[..done].all(it => @written.knows_variant(it)) }
+
+    variants.push(@variant(source))
   }
 
-  manual
+  variants
+}
+
+fn Resolver.read_rules(edit self, sources: [RuleSource]) -> List<Rule> {
+  proved require @declares_only_written()
+  claim @only_adds_problems(old self)
+  claim result.size == sources.size and every i, source in sources { is_rule(result[i], source) }
+  claim if @is_clean() { sources.all(source => @written.knows_rule(source)) }
+
+  var rules = List<Rule>()
+  for index, source in sources {
+    invariant @only_adds_problems(old self)
+    invariant rules.size == index and every i in 0..index { is_rule(rules[i], sources[i]) }
+    invariant if @is_clean() { sources[..index].all(it => @written.knows_rule(it)) }
+
+    rules.push(@rule("rule {index + 1}", source))
+  }
+
+  rules
+}
+
+fn Resolver.add_warnings(edit self, sources: [WarningSource]) {
+  proved require @is_sound(), identical(sources, @written.warnings)
+  claim @follows(old self) and @has_declared(:warning, sources.size)
+  claim if @is_clean() { sources.all(source => @written.hazards.has(source.hazard)) }
+
+  for done, source in sources {
+    invariant @follows(old self) and @has_declared(:warning, done)
+    invariant if @is_clean() { sources[..done].all(it => @written.hazards.has(it.hazard)) }
+
+    @add_warning(source)
+  }
+}
+
+fn Resolver.add_steps(edit self, sources: [StepSource]) {
+  proved require @is_sound(), identical(sources, @written.steps)
+  claim @follows(old self) and @has_declared(:step, sources.size)
+  claim if @is_clean() { sources.all(source => @written.knows_step(source)) }
+
+  for done, source in sources {
+    invariant @follows(old self) and @has_declared(:step, done)
+    invariant if @is_clean() { sources[..done].all(it => @written.knows_step(it)) }
+
+    @add_step(source)
+  }
+}
+
+fn Resolver.read_procedures(edit self, sources: [ProcedureSource]) -> List<Procedure> {
+  proved require @is_sound(), identical(sources, @written.procedures)
+  claim @follows(old self) and @has_declared(:procedure, sources.size)
+  claim result.size == sources.size
+  claim if @is_clean() {
+    every i, source in sources { @written.is_resolved(result[i], source) }
+  }
+
+  var procedures = List<Procedure>()
+  for done, source in sources {
+    invariant @follows(old self) and @has_declared(:procedure, done) and procedures.size == done
+    invariant if @is_clean() {
+      every i in 0..done { @written.is_resolved(procedures[i], sources[i]) }
+    }
+
+    procedures.push(@procedure(source))
+  }
+
+  procedures
 }
 
 fn Resolver.variant(edit self, source: VariantSource) -> Variant {
-  claim is_variant(result, source)
-  claim if (old self).is_sound() { @is_sound() }
+  proved require @is_sound(), @written.variants.has(source)
+  proved require @has_declared(:feature, @written.features.size)
+  claim @declares_next(old self, :variant, source.id) and is_variant(result, source)
+  claim if @is_clean() { @written.knows_variant(source) }
 
   place = @declare(:variant, source.id)
   if @declared.has((:feature, source.id)) { @problems.push("{place} has the name of a feature") }
@@ -131,7 +221,9 @@ fn Resolver.variant(edit self, source: VariantSource) -> Variant {
 }
 
 fn Resolver.rule(edit self, place: Str, source: RuleSource) -> Rule {
+  proved require @declares_only_written()
   claim is_rule(result, source) and @only_adds_problems(old self)
+  claim if @is_clean() { @written.knows_rule(source) }
 
   Rule {
     hazard: @name(place, :hazard, source.hazard),
@@ -143,7 +235,8 @@ fn Resolver.rule(edit self, place: Str, source: RuleSource) -> Rule {
 
 fn Resolver.add_warning(edit self, source: WarningSource) {
   proved require @is_sound(), any written in @written.warnings { identical(written, source) }
-  claim @is_sound()
+  claim @declares_next(old self, :warning, source.id)
+  claim if @is_clean() { @written.hazards.has(source.hazard) }
 
   place = @declare(:warning, source.id)
   hazard = @name(place, :hazard, source.hazard)
@@ -153,7 +246,8 @@ fn Resolver.add_warning(edit self, source: WarningSource) {
 
 fn Resolver.add_step(edit self, source: StepSource) {
   proved require @is_sound(), @written.steps.has(source)
-  claim @is_sound()
+  claim @declares_next(old self, :step, source.id)
+  claim if @is_clean() { @written.knows_step(source) }
 
   place = @declare(:step, source.id)
   warning_ids = @names(place, :warning, source.warnings)
@@ -170,11 +264,9 @@ fn Resolver.add_step(edit self, source: StepSource) {
 }
 
 fn Resolver.procedure(edit self, source: ProcedureSource) -> Procedure {
-  proved require @is_sound()
-  claim @is_sound()
-  claim if @is_clean() {
-    (old self).is_clean() and @written.has_procedure(result, source)
-  }
+  proved require @is_sound(), @written.procedures.has(source)
+  claim @declares_next(old self, :procedure, source.id)
+  claim if @is_clean() { @written.is_resolved(result, source) }
 
   place = @declare(:procedure, source.id)
   if source.steps.is_empty() { @problems.push("{place} has no steps") }
@@ -185,7 +277,9 @@ fn Resolver.procedure(edit self, source: ProcedureSource) -> Procedure {
   for at, entry in source.steps {
     invariant @only_adds_problems(before)
     invariant if @is_clean() {
-      entries.size == at and every i in 0..at { @written.has_entry(entries[i], source.steps, i) }
+      entries.size == at and every i in 0..at {
+        @written.has_entry(entries[i], source.steps, i) and @written.knows_line(source.steps[i])
+      }
     }
 
     entry_place = "{place}, step {at + 1}"
@@ -236,8 +330,12 @@ fn Resolver.exits(
   entry: EntrySource,
   at: Size,
 ) -> List<Exit> {
+  proved require @declares_only_written()
   claim @only_adds_problems(old self)
   claim if @is_clean() { are_exits_by(result, labels, entry, at) }
+  claim if @is_clean() {
+    every branch in entry.branches { @written.knows_scope(branch.only) }
+  }
 
   var exits = List<Exit>()
   ahead = if entry.then is some(label) { @target(place, labels, label) } else { at + 1 }
@@ -245,9 +343,10 @@ fn Resolver.exits(
   for done, branch in entry.branches {
     invariant @only_adds_problems(old self)
     invariant if @is_clean() {
-      exits.size == 1 + done
-        and is_ahead_by(exits[0], labels, entry, at)
-        and every i in 0..done { is_branch_by(exits[i + 1], labels, entry.branches[i]) }
+      exits.size == 1 + done and is_ahead_by(exits[0], labels, entry, at) and every i in 0..done {
+        is_branch_by(exits[i + 1], labels, entry.branches[i])
+          and @written.knows_scope(entry.branches[i].only)
+      }
     }
 
     scope = @scope(place, branch.only)
@@ -267,7 +366,9 @@ fn Resolver.target(edit self, place: Str, labels: Map<Text, Size>, label: Str) -
 }
 
 fn Resolver.scope(edit self, place: Str, only: Names?) -> Scope {
+  proved require @declares_only_written()
   claim is_scope(result, only) and @only_adds_problems(old self)
+  claim if @is_clean() { @written.knows_scope(only) }
 
   names = only else return :everywhere
   for name in names {

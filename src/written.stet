@@ -1,5 +1,5 @@
-// What it means for a Manual to be the one that the editors wrote. The reader is proved against
-// these definitions.
+// What it means for a Manual to be the one that the editors wrote, and for their names to be
+// right. The reader is proved against these definitions.
 part of source
 
 // Nothing is lost, added, changed or moved.
@@ -88,4 +88,68 @@ spec fn is_branch(exit: Exit, lines: [EntrySource], branch: BranchSource) -> Boo
 spec fn is_target(target: Int, lines: [EntrySource], label: Text) -> Bool {
   (if label == "end" { target == lines.size } else { 0 <= target < lines.size })
     and every at, line in lines { (line.label == label) == (at == target) }
+}
+
+// Every name that's used is declared, as the right kind of thing, and has just one meaning.
+spec fn Source.has_sound_names(self) -> Bool {
+  (every kind: Kind { @names_of(kind).all_distinct(name => name) })
+    and (every variant in @variants { @knows_variant(variant) })
+    and (every rule in @rules { @knows_rule(rule) })
+    and (every warning in @warnings { @hazards.has(warning.hazard) })
+    and (every step in @steps { @knows_step(step) })
+    and every procedure in @procedures { @knows_procedure(procedure) }
+}
+
+spec fn Source.names_of(self, kind: Kind) -> [Text] {
+  match kind {
+    :language => @languages
+    :feature => @features
+    :variant => @variants.map(variant => variant.id)
+    :hazard => @hazards
+    :precaution => @precautions
+    :warning => @warnings.map(warning => warning.id)
+    :step => @steps.map(step => step.id)
+    :procedure => @procedures.map(procedure => procedure.id)
+  }
+}
+
+spec fn Source.knows(self, kind: Kind, names: [Name]) -> Bool {
+  every name in names { @names_of(kind).has(name) }
+}
+
+spec fn Source.knows_scope(self, only: Names?) -> Bool {
+  names = only else return true
+  every name in names { @names_of(:variant).has(name) or @features.has(name) }
+}
+
+spec fn Source.knows_variant(self, variant: VariantSource) -> Bool {
+  @knows(:feature, variant.features) and not @features.has(variant.id)
+}
+
+spec fn Source.knows_rule(self, rule: RuleSource) -> Bool {
+  @hazards.has(rule.hazard) and @knows(:precaution, rule.precautions) and @knows_scope(rule.only)
+}
+
+spec fn Source.knows_step(self, step: StepSource) -> Bool {
+  @knows(:warning, step.warnings)
+    and @knows(:hazard, step.exposes)
+    and @knows(:hazard, step.removes)
+    and @knows(:precaution, step.takes)
+    and @knows(:precaution, step.undoes)
+}
+
+// The steps and labels that a procedure names are covered by `has_procedure`.
+spec fn Source.knows_procedure(self, procedure: ProcedureSource) -> Bool {
+  @knows_scope(procedure.only) and every line in procedure.steps { @knows_line(line) }
+}
+
+spec fn Source.knows_line(self, line: EntrySource) -> Bool {
+  @knows_scope(line.only) and every branch in line.branches { @knows_scope(branch.only) }
+}
+
+// A manual with nothing to check would pass.
+spec fn Source.has_content(self) -> Bool {
+  @variants.size > 0
+    and @procedures.size > 0
+    and every procedure in @procedures { procedure.steps.size > 0 }
 }
