@@ -87,6 +87,14 @@ pub spec fn is_always_safe(manual: Manual, entries: [Entry], variant: Variant) -
   }
 }
 
+pub spec fn is_safe_for_all(manual: Manual) -> Bool {
+  every procedure in manual.procedures {
+    every variant in manual.variants {
+      if procedure.scope.includes(variant) { is_always_safe(manual, procedure.entries, variant) }
+    }
+  }
+}
+
 pub spec fn Verdict.is_right(self, manual: Manual) -> Bool {
   (if @findings.is_empty() { is_always_safe(manual, @procedure.entries, @variant) })
     and tells_all(@findings, manual, @procedure.entries, @variant)
@@ -100,6 +108,7 @@ pub spec fn Verdict.is_right(self, manual: Manual) -> Bool {
 pub fn check(manual: Manual) -> List<Verdict> {
   claim never panics
   claim terminates
+  claim result.all(verdict => verdict.findings.is_empty()) == is_safe_for_all(manual)
   claim every verdict in result { verdict.is_right(manual) }
   claim every verdict in result {
     (any procedure in manual.procedures { identical(verdict.procedure, procedure) })

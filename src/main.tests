@@ -108,6 +108,14 @@ test "a manual that can't be checked ends with 2, and passes nothing" with scena
   })
 }
 
+test "a wrong command line ends with 2, and passes nothing" with scenarios {
+  with_tool(() => {
+    write_file("manual.json", manual_of("warn"))
+    outcome = run_command(each("", "manual.json manual.json", "--quiet manual.json"))
+    expect outcome.exit_code == 2 and outcome.stdout == ""
+  })
+}
+
 test "a report that nobody reads ends with 3" with scenarios {
   with_tool(() => {
     write_file("manual.json", manual_of("warn"))
