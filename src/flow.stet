@@ -1,5 +1,5 @@
 // The ways through one procedure for the reader of one variant.
-import ./manual { Entry, Variant }
+import ./manual { Entry, Exit, Variant }
 
 // Entries keep their indexes, and one that the variant leaves out is simply never led to.
 // `start` is none if the variant leaves out every entry.
@@ -16,10 +16,13 @@ pub spec fn lands(entries: [Entry], variant: Variant, target: Int, at: Int) -> B
     and every skipped in target..at { not entries[skipped].scope.includes(variant) }
 }
 
+pub spec fn takes_to(entries: [Entry], variant: Variant, exit: Exit, to: Int) -> Bool {
+  exit.scope.includes(variant) and lands(entries, variant, exit.target, to)
+}
+
 pub spec fn leads(entries: [Entry], variant: Variant, from: Int, to: Int) -> Bool {
-  0 <= from < entries.size and any exit in entries[from].exits {
-    exit.scope.includes(variant) and lands(entries, variant, exit.target, to)
-  }
+  0 <= from < entries.size
+    and any exit in entries[from].exits { takes_to(entries, variant, exit, to) }
 }
 
 // A reader of the variant can do these entries in this order, from the procedure's beginning.
@@ -100,6 +103,17 @@ fn landing(entries: [Entry], variant: Variant, target: Size) -> Size? {
 // Returns the condition of the branch from one entry to another, unless it's the way straight
 // ahead.
 pub fn condition_between(entries: [Entry], variant: Variant, from: Size, to: Size) -> Text? {
+  require from < entries.size
+
+  // It's the condition of the variant's first exit that arrives there.
+  claim if leads(entries, variant, from, to) {
+    any i, exit in entries[from].exits {
+      result == exit.condition
+        and takes_to(entries, variant, exit, to)
+        and every j in 0..i { not takes_to(entries, variant, entries[from].exits[j], to) }
+    }
+  }
+
   taken = try entries[from].exits.first_where(exit => {
     exit.scope.includes(variant) and landing(entries, variant, exit.target) == to
   })

@@ -1,4 +1,4 @@
-import ./manual { Exit, Scope, Step }
+import ./manual { Scope, Step }
 
 const basic = Variant { id: "basic" }
 const heavy = Variant { id: "heavy", features: ["hydraulic"] }

@@ -20,25 +20,50 @@ pub fn render(manual: Manual, verdicts: [Verdict]) -> Text {
   report
 }
 
+spec fn passed(verdicts: [Verdict]) -> [Text] {
+  verdicts.filter(verdict => verdict.findings.size == 0).map(verdict => verdict.variant.id)
+}
+
+spec fn failed(verdicts: [Verdict]) -> [Text] {
+  verdicts.filter(verdict => verdict.findings.size > 0).map(verdict => verdict.variant.id)
+}
+
 // Variants that fail in just the same way share one paragraph.
 fn render_procedure(verdicts: [Verdict]) -> Text {
+  require verdicts.size > 0
+
+  spec procedure = verdicts[0].procedure.id
+
+  // It begins by naming just the variants with no findings as passing, and the rest as failing.
+  claim result.starts_with(
+    status_line("PASS", procedure, passed(verdicts))
+      + status_line("FAIL", procedure, failed(verdicts))
+  )
+
   var passing = List<Text>(), failing = List<Text>(), variants_of = Map<Text, List<Text>>()
-  for verdict in verdicts {
+  for done, verdict in verdicts {
+    invariant passing == passed(verdicts[..done]) and failing == failed(verdicts[..done])
+
     id = verdict.variant.id
     if verdict.findings.is_empty() { passing.push(id) } else { failing.push(id) }
     for paragraph in paragraphs(verdict) { variants_of.get_or_insert(paragraph, []).push(id) }
   }
 
   name = verdicts[0].procedure.id
-  var text = ""
-  if not passing.is_empty() { text.add(line("PASS {name}: {passing.join(", ")}")) }
-  if not failing.is_empty() { text.add(line("FAIL {name}: {failing.join(", ")}")) }
+  var text = status_line("PASS", name, passing) + status_line("FAIL", name, failing)
+  spec status = text
   for paragraph, variants in variants_of {
+    invariant text.starts_with(status)
+
     text.add("\n{paragraph}{line("    variants: {variants.join(", ")}")}")
   }
 
   if not failing.is_empty() { text.add("\n") }
   text
+}
+
+fn status_line(status: Str, procedure: Str, variants: [Text]) -> Text {
+  if variants.is_empty() { "" } else { line("{status} {procedure}: {variants.join(", ")}") }
 }
 
 // Findings that differ only in their language share one paragraph.
