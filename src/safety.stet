@@ -88,3 +88,32 @@ pub spec fn ends_safely(manual: Manual, variant: Variant, steps: [Step]) -> Bool
       }
     }
 }
+
+// Whatever the house rules say, and even if there are none, a step isn't safe for a reader who has
+// seen nothing about its hazard in their language.
+pub proof fn nobody_is_surprised(
+  manual: Manual,
+  variant: Variant,
+  steps: [Step],
+  hazard: Text,
+  language: Text,
+) {
+  require steps.last() is some(last) and last.exposes.has(hazard), manual.languages.has(language)
+  require every step in steps {
+    every warning in step.warnings { warning.hazard != hazard or not warning.text.has(language) }
+  }
+
+  claim not ends_safely(manual, variant, steps)
+}
+
+// Adding a rule or a language, in any place in its list, never excuses a step that wasn't safe.
+pub proof fn asking_more_excuses_nothing(
+  before: Manual,
+  after: Manual,
+  variant: Variant,
+  steps: [Step],
+) {
+  require every rule in before.rules { after.rules.has(rule) }
+  require every language in before.languages { after.languages.has(language) }
+  claim if ends_safely(after, variant, steps) { ends_safely(before, variant, steps) }
+}
