@@ -213,7 +213,6 @@ fn duties(manual: Manual, entries: [Entry], variant: Variant) -> List<Duty> {
   hazards = exposed_hazards(entries)
   for done, hazard in hazards {
     invariant every i in 0..done { has_duties_for(manual, variant, all, hazards[i]) }
-    invariant lesser_ones_come_first(all)
 
     all.append(duties_for(manual, variant, hazard))
   }

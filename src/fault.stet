@@ -159,6 +159,8 @@ fn last_lapse(effects: [Effect], path: [Size]) -> Size? {
   var state = State {}, lapse: Size? = none
   for done, at in path[..path.size - 1] {
     invariant state == state_after(effects, path[..done])
+
+    // A lapse only counts until a later step gives the cover again.
     invariant is_last_lapse(effects, path, done, lapse)
 
     had_cover = state.is_covered or effects[at].covers()

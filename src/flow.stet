@@ -54,17 +54,6 @@ pub proof fn has_the_same_paths(flow: Flow, entries: [Entry], variant: Variant, 
   claim flow.has_path(path) == is_path(entries, variant, path)
 }
 
-pub proof fn goes_on(flow: Flow, entries: [Entry], variant: Variant, path: [Size], route: [Size]) {
-  require flow.describes(entries, variant), is_path(entries, variant, path)
-  require route.size > 0, route[0] == path[path.size - 1]
-  claim flow.has_route(route) == is_path(entries, variant, path + route[1..])
-
-  whole = path + route[1..]
-  prove every i in 0..route.size { route[i] == whole[path.size - 1 + i] }
-  has_the_same_paths(flow, entries, variant, path)
-  has_the_same_paths(flow, entries, variant, whole)
-}
-
 pub fn Flow.of(entries: [Entry], variant: Variant) -> Flow {
   claim result.describes(entries, variant)
 

@@ -51,10 +51,7 @@ fn render_procedure(verdicts: [Verdict]) -> Text {
 
   name = verdicts[0].procedure.id
   var text = status_line("PASS", name, passing) + status_line("FAIL", name, failing)
-  spec status = text
   for paragraph, variants in variants_of {
-    invariant text.starts_with(status)
-
     text.add("\n{paragraph}{line("    variants: {variants.join(", ")}")}")
   }
 

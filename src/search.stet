@@ -96,9 +96,6 @@ pub fn find_breaches(flow: Flow, effects: [Effect]) -> List<List<Size>> {
   for at, breach in first_breach {
     invariant every path in paths { flow.has_path(path) and ends_in_breach(effects, path) }
     invariant every path in paths { path[path.size - 1] < at }
-    invariant every j in 0..paths.size {
-      every i in 0..j { paths[i].last() != paths[j].last() }
-    }
 
     invariant every i in 0..at {
       if first_breach[i] is some(first) { has_as_short(paths, trail(visits, first)) }
@@ -117,7 +114,6 @@ pub fn find_breaches(flow: Flow, effects: [Effect]) -> List<List<Size>> {
       if stands_for(effects, visits, i, path) { has_as_short(paths, path) }
     } by {
       first = first_breach[visits[i].at] else 0
-      trail_is_real(flow, effects, start, visits, first)
       earlier_is_nearer(flow, effects, start, visits, first, i)
     }
   }

@@ -134,9 +134,7 @@ fn Resolver.read_variants(edit self, sources: [VariantSource]) -> List<Variant> 
 
   var variants = List<Variant>()
   for done, source in sources {
-    invariant @follows(old self) and @has_declared(:variant, done)
     invariant variants.size == done and every i in 0..done { is_variant(variants[i], sources[i]) }
-    invariant if @is_clean() { sources[..done].all(it => @written.knows_variant(it)) }
 
     variants.push(@variant(source))
   }
@@ -152,9 +150,7 @@ fn Resolver.read_rules(edit self, sources: [RuleSource]) -> List<Rule> {
 
   var rules = List<Rule>()
   for index, source in sources {
-    invariant @only_adds_problems(old self)
     invariant rules.size == index and every i in 0..index { is_rule(rules[i], sources[i]) }
-    invariant if @is_clean() { sources[..index].all(it => @written.knows_rule(it)) }
 
     rules.push(@rule("rule {index + 1}", source))
   }
@@ -167,12 +163,7 @@ fn Resolver.add_warnings(edit self, sources: [WarningSource]) {
   claim @follows(old self) and @has_declared(:warning, sources.size)
   claim if @is_clean() { sources.all(source => @written.hazards.has(source.hazard)) }
 
-  for done, source in sources {
-    invariant @follows(old self) and @has_declared(:warning, done)
-    invariant if @is_clean() { sources[..done].all(it => @written.hazards.has(it.hazard)) }
-
-    @add_warning(source)
-  }
+  for source in sources { @add_warning(source) }
 }
 
 fn Resolver.add_steps(edit self, sources: [StepSource]) {
@@ -180,12 +171,7 @@ fn Resolver.add_steps(edit self, sources: [StepSource]) {
   claim @follows(old self) and @has_declared(:step, sources.size)
   claim if @is_clean() { sources.all(source => @written.knows_step(source)) }
 
-  for done, source in sources {
-    invariant @follows(old self) and @has_declared(:step, done)
-    invariant if @is_clean() { sources[..done].all(it => @written.knows_step(it)) }
-
-    @add_step(source)
-  }
+  for source in sources { @add_step(source) }
 }
 
 fn Resolver.read_procedures(edit self, sources: [ProcedureSource]) -> List<Procedure> {
@@ -199,9 +185,6 @@ fn Resolver.read_procedures(edit self, sources: [ProcedureSource]) -> List<Proce
   var procedures = List<Procedure>()
   for done, source in sources {
     invariant @follows(old self) and @has_declared(:procedure, done) and procedures.size == done
-    invariant if @is_clean() {
-      every i in 0..done { @written.is_resolved(procedures[i], sources[i]) }
-    }
 
     procedures.push(@procedure(source))
   }
@@ -300,7 +283,6 @@ fn Resolver.labels(edit self, place: Str, entries: [EntrySource]) -> Map<Text, S
   var labels = Map<Text, Size>()
   labels[end_label] = entries.size
   for at, entry in entries {
-    invariant @only_adds_problems(old self)
     invariant labels.has("end") and every i in 0..at {
       if entries[i].label is some(name) { labels.has(name) }
     }
@@ -340,15 +322,7 @@ fn Resolver.exits(
   var exits = List<Exit>()
   ahead = if entry.then is some(label) { @target(place, labels, label) } else { at + 1 }
   if ahead is some(target) { exits.push(Exit { target }) }
-  for done, branch in entry.branches {
-    invariant @only_adds_problems(old self)
-    invariant if @is_clean() {
-      exits.size == 1 + done and is_ahead_by(exits[0], labels, entry, at) and every i in 0..done {
-        is_branch_by(exits[i + 1], labels, entry.branches[i])
-          and @written.knows_scope(entry.branches[i].only)
-      }
-    }
-
+  for branch in entry.branches {
     scope = @scope(place, branch.only)
     target = @target(place, labels, branch.goto) else continue
     exits.push(Exit { target, condition: branch.condition, scope })

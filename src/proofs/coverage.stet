@@ -40,7 +40,6 @@ spec fn lists_unwarned(unwarned: Set<(Text, Size)>, findings: [Finding]) -> Bool
   }
 }
 
-// The search only sees the flow, whose paths are those of the procedure as it's written.
 proof fn breaches_break(
   owed: Duty,
   entries: [Entry],
@@ -53,6 +52,7 @@ proof fn breaches_break(
     owed.is_broken_on(entries, variant, path)
       == (ways.has_path(path) and search.ends_in_breach(effects, path))
   } by {
+    // The search only sees the flow, whose paths are those of the procedure as it's written.
     flow.has_the_same_paths(ways, entries, variant, path)
     if ways.has_path(path) {
       duty.breach_breaks(owed, entries, effects, path, path.size - 1)
@@ -66,10 +66,6 @@ proof fn later_steps_dont_matter(owed: Duty, first: [Step], steps: [Step]) {
   require 0 < first.size <= steps.size, every i in 0..first.size { identical(first[i], steps[i]) }
 
   claim owed.is_broken(first, last) == owed.is_broken(steps, last)
-
-  prove every i in 0..first.size {
-    safety.is_exposed_in(first, owed.hazard, i) == safety.is_exposed_in(steps, owed.hazard, i)
-  }
 }
 
 proof fn unreported_is_kept(owed: Duty, entries: [Entry], variant: Variant) {
@@ -82,7 +78,6 @@ proof fn unreported_is_kept(owed: Duty, entries: [Entry], variant: Variant) {
     }
   } by {
     prove every at in 0..path.size { not owed.is_broken(steps_on(entries, path), at) } by {
-      prove not owed.is_broken_on(entries, variant, path[..at + 1])
       later_steps_dont_matter(owed, steps_on(entries, path[..at + 1]), steps_on(entries, path))
     }
   }

@@ -102,9 +102,5 @@ proof fn routes_agree(
   claim every route: List<Size> {
     goes_on_to_cover(owed, entries, variant, path, route)
       == search.leads_to_cover(ways, effects, path[path.size - 1], route)
-  } by {
-    if route.size > 0 and route[0] == path[path.size - 1] {
-      flow.goes_on(ways, entries, variant, path, route)
-    }
   }
 }

@@ -114,10 +114,7 @@ proof fn visits_every_path(
   claim any index in 0..visits.size { stands_for(effects, visits, index, path) }
   decreases path.size
 
-  if path.size == 1 {
-    prove stands_for(effects, visits, 0, path)
-    return
-  }
+  if path.size == 1 { return }
 
   before = path[..path.size - 1]
   visits_every_path(flow, effects, start, visits, before)
@@ -127,13 +124,10 @@ proof fn visits_every_path(
     }
   } by {
     wanted = slot(path[path.size - 1], state_after(effects, before))
-    prove is_expanded(flow, effects, visits, from)
     prove has_slot(visits, wanted, from)
     index = visits.find_where(it => slot(it.at, it.state) == wanted and it.origin() <= from) else 0
     if visits[index].parent is some(parent) {
       earlier_is_nearer(flow, effects, start, visits, parent, from)
     }
-
-    prove stands_for(effects, visits, index, path)
   }
 }
