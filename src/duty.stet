@@ -2,7 +2,7 @@
 import ./flow { is_path }
 import ./manual { Entry, Level, Step, Variant, Warning }
 import ./safety {
-  has_taken, is_exposed_in, is_left_exposed, is_protected_in, steps_on, still_holds,
+  has_taken, is_exposed_in, is_left_exposed, is_protected_in, steps_on, still_holds, will_do,
 }
 import ./search { Effect, ends_in_breach, state_after }
 
@@ -17,6 +17,16 @@ pub type Need =
   | precaution(Text)
 
 pub fn Duty.is_met_by(self, warning: Warning) -> Bool {
+  // The claims about a finding's kind use this function, so it's tied down in safety's own terms.
+  claim result
+    == (warning.hazard == @hazard and match @need {
+      :warning => true
+      :strength(level) => will_do(warning.level, level)
+      :translation(level, language) =>
+        will_do(warning.level, level) and warning.is_written_in(language)
+      :precaution(_) => false
+    })
+
   warning.hazard == @hazard and match @need {
     :warning => true
     :strength(level) => warning.level.strength >= level.strength
