@@ -68,26 +68,63 @@ pub fn failing_procedures(json: Str) -> List<Text> {
 Each finding has the `duty` that was broken, the `path` and the `fault`. `report.render` words them.
 
 ## What's proved, and what's tested
-These are **proved** of `coverage.check`, for every `Manual` and for paths of any length.
-src/safety.stet defines "safe".
-- Each procedure gets a verdict for each variant that has it.
+These are **proved**, for every manual and for paths of any length.
+
+**Reading** (`source.read_manual`, defined in src/written.stet)
+- An accepted manual is the one in the JSON. Every language, variant, rule, procedure and branch is
+  there, in its place, with its `only` and with the steps and warnings that it names. Nothing is
+  added.
+- Every hazard, precaution, feature, variant, warning, step and label that it uses is declared, once
+  and as that kind of thing. It has a variant and a procedure, and no procedure is empty.
+
+**Checking** (`coverage.check`, with "safe" defined in src/safety.stet, and the kinds of failure in
+src/fault.stet)
+- It always ends, and doesn't panic. Each procedure gets a verdict for each variant that has it.
 - If it passes, every step of every path is safe. A hazard that the step exposes has been warned of
   in every language, by a warning that hasn't expired and is as strong as every rule asks. And each
   required precaution is in place for as long as its hazard is exposed.
+- The levels rank as notice, caution, warning, danger. `only` matches by a variant's id or any of
+  its features. A translation is a text under that very language, with a visible letter in it.
+- No step is safe for a reader who has seen no warning of its hazard in their language, whatever the
+  rules say. Adding a rule or a language never makes an unsafe step safe.
 - Each finding's path is one that a reader of that variant can follow from the beginning, and its
-  last step isn't safe. So a safe procedure never fails. The steps that go on to a late warning can
-  be followed too.
+  last step isn't safe. So a safe procedure never fails. No shorter path has that problem there.
+- A step has a finding if, on any path, it exposes a hazard without its warning or precaution, or
+  undoes a precaution too soon. A missing or weak warning may stand in for other problems with that
+  warning.
+- Each finding's kind is right. If it's missing, no way on reaches the warning or precaution. If
+  it's late, the route can be followed, and ends at the nearest step that gives it. A step that's
+  blamed did remove the hazard or undo the precaution. A warning that's blamed is still in force,
+  and is too weak or lacks that language.
 
-The proofs take three short definitions in src/manual.stet as given: the order of the levels, which
-variants `only` matches, and what counts as a translation.
+**The command**
+- Once its command line is accepted, it exits with 0 only if the named file's manual is safe for
+  every variant, and with 1 only if it isn't. Either way it has printed just what `report.render`
+  gives for that manual's verdicts.
+- The text for a procedure begins with a PASS line for just the variants that have no findings, and
+  a FAIL line for the rest.
+- The condition that's looked up for a step is that of the variant's first way there.
 
-These are **only tested**: those definitions, reading the JSON and refusing unknown names, what a
-finding blames and which kind of failure it's called, that each broken rule is reported and by a
-shortest path, the report's text, the exit codes, and that the checker ends without a panic. Besides
-examples, a slow model walks the paths of up to eight steps in a thousand small random manuals.
+The proofs stop short of these, which are **only tested**:
+- That a valid manual is accepted, and what's said about one that isn't.
+- The JSON's keys and defaults, and that an unknown key is refused.
+- Which characters are visible letters, which comes from Unicode's tables.
+- How `report.render` puts its text together: writing out each line, PASS and FAIL included, the
+  grouping by procedure, the SKIP lines, and each paragraph's steps, conditions, languages and
+  variants.
+- That nothing is reported twice, and that only a warning's gravest problem is.
+- Exit codes 2 and 3, a wrong command line, and that reading and reporting end without a panic.
+
+A blank name, an empty `only` and an empty list of languages are **checked at run time**, by their
+types, as the JSON is read.
+
+Besides examples, the tests draw a thousand manuals, each with up to three procedures of up to 20
+steps. A slow model walks every path of up to eight steps, and longer ones while there are few. It
+judges each finding, and each line of the printed report. Other drawn manuals go through the command
+itself, and in thirty, each name and key is misspelled in turn.
 
 Nothing checks that a translation says the right thing, or that editors have listed all of a step's
-hazards.
+hazards. Nor can a slip be caught that happens to spell another declared name of the same kind.
 
 100 procedures of 60 steps, for 20 variants in 24 languages, take about half a second. Each failure
 prints its whole path, so 1,000 steps in a row that all fail make a report of a million lines.
