@@ -33,3 +33,16 @@ test "no character that a reader can't see counts as a translation" {
 
   expect invisible > 100
 }
+
+// No property marks these, so the test above can't find them. Only their names say what they are.
+test "a letter that Unicode names as a blank or a filler doesn't count as a translation" {
+  blank = each("\u{115f}", "\u{1160}", "\u{3164}", "\u{ffa0}", "\u{13441}", "\u{13442}")
+  warning = Warning {
+    id: "w",
+    hazard: "shock",
+    level: :danger,
+    text: Map.of_pairs([("en", blank)]),
+  }
+
+  expect not warning.is_written_in("en")
+}
