@@ -77,9 +77,12 @@ pub fn Warning.is_written_in(self, language: Str) -> Bool {
   @text.get(language) is some(text) and text.chars.any(char => is_visible_letter(char))
 }
 
-// A few letters, such as the Hangul filler, print as nothing.
+// A few letters print as nothing. Unicode marks the Hangul fillers as ignorable, but not the two
+// blank hieroglyphs.
 fn is_visible_letter(char: Char) -> Bool {
-  unicode.is_letter(char) and not unicode.is_default_ignorable(char)
+  unicode.is_letter(char)
+    and not unicode.is_default_ignorable(char)
+    and char is not '\u{13441}' | '\u{13442}'
 }
 
 pub fn Rule.applies(self, variant: Variant, hazard: Str) -> Bool {
