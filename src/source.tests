@@ -91,3 +91,12 @@ test "an empty list can't make a check pass" {
     problems: ["the manual has no variants", "the manual has no procedures"],
   }
 }
+
+test "a mistake in the JSON's form is told with its whole path, and with its line once" {
+  expect problems_with(`"Strom!"`, "null") == [`line 8: "warnings[0].text.de": is null`]
+  expect problems_with(`"exposes"`, `"expose"`)
+    == [`line 10: "steps[0].expose": expose isn't allowed here. Did you mean exposes?`]
+  expect problems_with(`"if"`, `"wenn"`) == [
+    `line 14: "procedures[0].steps[0].branches[0].wenn": the name at column 52 isn't allowed here`,
+  ]
+}
