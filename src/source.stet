@@ -75,8 +75,12 @@ pub fn read_manual(text: Str) -> Manual {
 }
 
 fn describe(error: json.Error, text: Str) -> Text {
-  offset = error.offset else return "{error}"
-  "line {scan.position(text, offset).line}: {error}"
+  message = error.public_message()
+  offset = error.offset else return message
+  place = "line {scan.position(text, offset).line}: "
+
+  // The message about an unknown key has the line in its middle.
+  place + message.replace(place, "")
 }
 
 type Kind = language | feature | variant | hazard | precaution | warning | step | procedure
