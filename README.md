@@ -89,6 +89,8 @@ src/fault.stet)
   rules say. Adding a rule or a language never makes an unsafe step safe.
 - Each finding's path is one that a reader of that variant can follow from the beginning, and its
   last step isn't safe. So a safe procedure never fails. No shorter path has that problem there.
+- A finding only asks for a level, a language or a precaution that the manual requires of that
+  variant.
 - A step has a finding if, on any path, it exposes a hazard without its warning or precaution, or
   undoes a precaution too soon. A missing or weak warning may stand in for other problems with that
   warning.

@@ -14,11 +14,12 @@ pub data Finding { duty: Duty, path: List<Size>, fault: Fault }
 // A procedure passes for a variant if it has no findings.
 pub data Verdict { procedure: read Procedure, variant: read Variant, findings: List<Finding> }
 
-// A reader of the variant can follow the path, and its last step breaks the duty and isn't safe.
-// The fault says truly why.
+// The manual asks for the duty. A reader of the variant can follow the path, and its last step
+// breaks the duty and isn't safe. The fault says truly why.
 pub spec fn Finding.is_real(self, manual: Manual, entries: [Entry], variant: Variant) -> Bool {
   steps = steps_on(entries, @path)
-  is_path(entries, variant, @path)
+  is_owed(manual, variant, @duty)
+    and is_path(entries, variant, @path)
     and @duty.is_broken(steps, steps.size - 1)
     and not ends_safely(manual, variant, steps)
     and @fault.is_right(@duty, entries, variant, @path)
