@@ -4,7 +4,7 @@ A library, with the command `warncheck`, that checks that every path through a m
 warns of each hazard before the reader meets it, for every machine variant and language. It passes
 the procedure, or shows a shortest path to each step that breaks a rule.
 
-    stet release -o out/warncheck
+    stet release
     out/warncheck examples/press.json
 
 That prints [examples/press.txt](examples/press.txt), which includes:
@@ -50,22 +50,23 @@ left out. [NOTES.md](NOTES.md) has the finer rules.
   the next step. `goto` and `then` name a label, or `end`. Loops are allowed.
 
 ## Using the library
-The library is all of src/ but main.stet, and does no input or output. Read a `Manual` from JSON, or
-build one from the types in src/manual.stet. From a module in src/:
+Add it to a Stet project with `stet add DIR maker/warning_coverage`, where DIR is this folder and
+`maker` is a scope of your choice. Its interface is [warning_coverage.stet](warning_coverage.stet),
+and it does no input or output.
 
 ```stet
-import ./coverage
-import ./source
+import maker/warning_coverage { Manual }
 
-// Fails with `source.Invalid` if the manual has mistakes.
+// Fails with `warning_coverage.Invalid` if the manual has mistakes.
 pub fn failing_procedures(json: Str) -> List<Text> {
-  manual = source.read_manual(json)
-  failing = coverage.check(manual).filter(verdict => not verdict.findings.is_empty())
+  manual = Manual.read(json)
+  failing = manual.check().filter(verdict => not verdict.findings.is_empty())
   failing.map(verdict => "{verdict.procedure.id} on {verdict.variant.id}")
 }
 ```
 
-Each finding has the `duty` that was broken, the `path` and the `fault`. `report.render` words them.
+Each finding has the `duty` that was broken, the `path` and the `fault`. `manual.report()` words them
+as the command does.
 
 ## What's proved, and what's tested
 These are **proved**, for every manual and for paths of any length.
@@ -110,7 +111,10 @@ src/fault.stet)
 The proofs stop short of these, which are **only tested**:
 - That a valid manual is accepted, and what's said about one that isn't.
 - The JSON's keys and defaults, and that an unknown key is refused.
-- Which characters are visible letters, which comes from Unicode's tables.
+- That the library's `Manual.read` and `Manual.report` hand on to `source.read_manual` and
+  `report.render`, and that `Manual.check` keeps every finding. It's proved to find none just when
+  the manual is safe.
+- Which characters are visible letters, which comes from Unicode's tables and two exceptions.
 - How `report.render` puts its text together: writing out each line, PASS and FAIL included, the
   grouping by procedure, the SKIP lines, and each paragraph's steps, conditions, languages and
   variants.

@@ -16,7 +16,7 @@ pub data Verdict { procedure: read Procedure, variant: read Variant, findings: L
 
 // The manual asks for the duty. A reader of the variant can follow the path, and its last step
 // breaks the duty and isn't safe. The fault says truly why.
-pub spec fn Finding.is_real(self, manual: Manual, entries: [Entry], variant: Variant) -> Bool {
+internal spec fn Finding.is_real(self, manual: Manual, entries: [Entry], variant: Variant) -> Bool {
   steps = steps_on(entries, @path)
   is_owed(manual, variant, @duty)
     and is_path(entries, variant, @path)
@@ -39,7 +39,7 @@ pub spec fn is_owed(manual: Manual, variant: Variant, duty: Duty) -> Bool {
 }
 
 // No shorter path breaks the same duty at the same entry.
-pub spec fn Finding.is_shortest(self, entries: [Entry], variant: Variant) -> Bool {
+internal spec fn Finding.is_shortest(self, entries: [Entry], variant: Variant) -> Bool {
   every other: List<Size> {
     if other.last() == @path.last() and @duty.is_broken_on(entries, variant, other) {
       @path.size <= other.size
@@ -96,7 +96,7 @@ pub spec fn is_safe_for_all(manual: Manual) -> Bool {
   }
 }
 
-pub spec fn Verdict.is_right(self, manual: Manual) -> Bool {
+internal spec fn Verdict.is_right(self, manual: Manual) -> Bool {
   (if @findings.is_empty() { is_always_safe(manual, @procedure.entries, @variant) })
     and tells_all(@findings, manual, @procedure.entries, @variant)
     and every finding in @findings {

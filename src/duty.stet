@@ -16,7 +16,7 @@ pub type Need =
   | translation(Level, Text)  // one of at least this level, that's written in this language
   | precaution(Text)
 
-pub fn Duty.is_met_by(self, warning: Warning) -> Bool {
+internal fn Duty.is_met_by(self, warning: Warning) -> Bool {
   // The claims about a finding's kind use this function, so it's tied down in safety's own terms.
   claim result
     == (warning.hazard == @hazard and match @need {
@@ -37,7 +37,7 @@ pub fn Duty.is_met_by(self, warning: Warning) -> Bool {
   }
 }
 
-pub fn Duty.effect_of(self, step: Step) -> Effect {
+internal fn Duty.effect_of(self, step: Step) -> Effect {
   exposes = step.exposes.has(@hazard)
   removes = step.removes.has(@hazard)
   if @need is :precaution(name) {
@@ -53,17 +53,17 @@ pub fn Duty.effect_of(self, step: Step) -> Effect {
   Effect { exposes, removes, covers_before: warns, expires: removes }
 }
 
-pub spec fn Duty.is_met_in(self, step: Step) -> Bool {
+internal spec fn Duty.is_met_in(self, step: Step) -> Bool {
   any warning in step.warnings { @is_met_by(warning.value) }
 }
 
 // The step takes the precaution, or has a warning that meets the duty.
-pub spec fn Duty.is_given_by(self, step: Step) -> Bool {
+internal spec fn Duty.is_given_by(self, step: Step) -> Bool {
   if @need is :precaution(name) { step.takes.has(name) } else { @is_met_in(step) }
 }
 
 // The next less demanding duty about the same warning.
-pub spec fn Duty.lesser(self) -> Duty? {
+internal spec fn Duty.lesser(self) -> Duty? {
   match @need {
     :strength(_) => Duty { ..self, need: :warning }
     :translation(level, _) => Duty { ..self, need: :strength(level) }
@@ -72,14 +72,14 @@ pub spec fn Duty.lesser(self) -> Duty? {
 }
 
 // One of the first `count` steps gave a warning that meets the duty, and still holds at step `at`.
-pub spec fn Duty.was_met(self, steps: [Step], count: Int, at: Int) -> Bool {
+internal spec fn Duty.was_met(self, steps: [Step], count: Int, at: Int) -> Bool {
   count <= steps.size and any given in 0..count {
     @is_met_in(steps[given]) and still_holds(steps, @hazard, given, at)
   }
 }
 
 // The duty is broken at step `at`.
-pub spec fn Duty.is_broken(self, steps: [Step], at: Int) -> Bool {
+internal spec fn Duty.is_broken(self, steps: [Step], at: Int) -> Bool {
   if not 0 <= at < steps.size { return false }
   exposes = steps[at].exposes.has(@hazard)
   :precaution(name) = @need else return exposes and not @was_met(steps, at + 1, at)
@@ -89,6 +89,6 @@ pub spec fn Duty.is_broken(self, steps: [Step], at: Int) -> Bool {
 }
 
 // A reader of the variant can follow the path, and its last step breaks the duty.
-pub spec fn Duty.is_broken_on(self, entries: [Entry], variant: Variant, path: [Size]) -> Bool {
+internal spec fn Duty.is_broken_on(self, entries: [Entry], variant: Variant, path: [Size]) -> Bool {
   is_path(entries, variant, path) and @is_broken(steps_on(entries, path), path.size - 1)
 }

@@ -17,7 +17,7 @@ pub type Fault =
   | untranslated(Frozen<Warning>)
 
 // The fault is what happened on a path whose last step breaks the duty.
-pub spec fn Fault.is_right(
+internal spec fn Fault.is_right(
   self,
   duty: Duty,
   entries: [Entry],

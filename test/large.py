@@ -3,6 +3,7 @@
 import json
 import os
 import subprocess
+import tempfile
 
 HAZARDS = [f"hazard-{n}" for n in range(8)]
 
@@ -26,9 +27,10 @@ def run(languages, variants, procedures):
         "steps": steps,
         "procedures": [{"id": f"P{n}", "steps": entries} for n, entries in enumerate(procedures)],
     }
-    with open("manual.json", "w") as file:
+    with tempfile.NamedTemporaryFile("w", suffix=".json") as file:
         json.dump(manual, file)
-    done = subprocess.run([os.environ["PROGRAM"], "manual.json"], capture_output=True, text=True)
+        file.flush()
+        done = subprocess.run([os.environ["PROGRAM"], file.name], capture_output=True, text=True)
     assert done.stderr == "", done.stderr
     return done.returncode, done.stdout.splitlines()
 

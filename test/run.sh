@@ -1,7 +1,10 @@
 #!/bin/sh
 # Runs the built program, $PROGRAM, on the example manual, and then on a mended copy of it.
 set -eu
-examples=$(dirname "$0")/../examples
+examples=$(cd "$(dirname "$0")/../examples" && pwd)
+work=$(mktemp -d)
+trap 'rm -rf "$work"' EXIT
+cd "$work"
 
 code=0
 "$PROGRAM" "$examples/press.json" > report || code=$?

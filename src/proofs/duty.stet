@@ -1,7 +1,7 @@
 // Why the search's four states say the same as looking back along the whole path.
 part of duty
 
-pub spec fn Duty.has_effects(self, entries: [Entry], effects: [Effect]) -> Bool {
+internal spec fn Duty.has_effects(self, entries: [Entry], effects: [Effect]) -> Bool {
   effects.size == entries.size
     and every at in 0..entries.size { effects[at] == @effect_of(entries[at].step.value) }
 }

@@ -5,9 +5,9 @@
 import cli
 import io
 import system
-import ./coverage
-import ./report
-import ./source
+import ../coverage
+import ../report
+import ../source
 
 // Checks that every path through a manual's procedures warns of each hazard in time.
 data Options {

@@ -1,7 +1,7 @@
 // These tests run the real main on a simulated machine.
 import server/scenarios { CommandResult, run_command, start_command, write_file }
-import ./books { random_book }
-import ./printed { expect_true_report }
+import ../books { random_book }
+import ../printed { expect_true_report }
 
 fn with_tool(scene: fn()) { scenarios.run(main, autostart: false, scene) }
 
