@@ -1,7 +1,8 @@
 # Notes
 
 ## Open questions about the spec
-SPEC.md leaves these open. Each is settled the safer way until the owner says otherwise.
+SPEC.md leaves these open. The first four are settled the safer way until the owner says otherwise.
+In the last three, a manual passes although its editors have probably made a mistake.
 
 1. **Does removing a hazard excuse a later step from warning of it?** No. A step that exposes a
    hazard always needs its warning. A removal ends an exposure, and the warnings given up to then
@@ -12,6 +13,17 @@ SPEC.md leaves these open. Each is settled the safer way until the owner says ot
    a failure, even in the step that removes the hazard.
 4. **Can two branches depend on each other,** as with "if it's hot" asked twice? The checker doesn't
    read conditions, and lets the reader go either way each time.
+5. **Should a part that no reader gets be a mistake?** Today it isn't. If no variant lists a feature,
+   the rules and steps that are `only` for it are dropped silently, and its procedures are listed as
+   SKIP. Even if they all are, the exit code is 0. A hazardous step that no path reaches passes too.
+   Refusing these would catch a forgotten feature or branch, but also manuals that share their rules
+   with other machines.
+6. **Is a placeholder with letters in it a translation?** Today "TODO", "n/a", "&nbsp;" and a copy of
+   the German text all are. Refusing them takes the house's list of placeholders, and of the languages
+   that may share a text, such as de and de-CH.
+7. **May two declared names look alike?** Today "shock" and "shock " may both be declared, and a rule
+   for one doesn't cover the other. Refusing names that differ only in case, spaces or how an accent is
+   typed would catch that, but not P200 written for P400.
 
 ## Rules that must always hold
 1. A procedure never passes if some reader, of any variant and on any path, meets a hazard without
@@ -22,7 +34,7 @@ SPEC.md leaves these open. Each is settled the safer way until the owner says ot
    house rules require.
 5. Every reported failure shows a sequence of steps that a reader of that variant can really
    follow, and on which the rule is really broken.
-6. A misspelled name never switches a check off.
+6. A misspelled name never switches a check off, unless it spells another declared name of its kind.
 
 ## Other rules
 - Where several rules cover a hazard, the highest level and all of their precautions apply. A hazard
@@ -36,7 +48,7 @@ SPEC.md leaves these open. Each is settled the safer way until the owner says ot
 - A variant that leaves a step out loses that step's `branches` and `then` too. A reader who's sent
   there goes on to the next step in the list that the variant has.
 - A step that no path reaches isn't checked. A procedure that no variant has is listed as SKIP, and
-  doesn't fail.
+  doesn't fail. A variant that has a procedure but none of its steps passes it.
 - For each step and hazard, only the gravest problem with the warning is shown: none at all, then
   too weak, then untranslated. So mending one may bring up the next.
 - A manual is refused if it has an unknown key, a name that's undeclared, blank or declared twice, a

@@ -132,5 +132,7 @@ itself, and in thirty, each name and key is misspelled in turn.
 Nothing checks that a translation says the right thing, or that editors have listed all of a step's
 hazards. Nor can a slip be caught that happens to spell another declared name of the same kind.
 
-100 procedures of 60 steps, for 20 variants in 24 languages, take about half a second. Each failure
-prints its whole path, so 1,000 steps in a row that all fail make a report of a million lines.
+100 procedures of 60 steps, for 20 variants in 24 languages, take about half a second if they pass.
+Failures cost more, since each keeps its whole path, for each variant and language. If every one of
+those steps lacks 23 translations, it takes about 7 seconds and 1.5 GB. And 1,000 steps in a row that
+all fail make a report of a million lines.
